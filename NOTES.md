@@ -1,0 +1,25 @@
+# Notes
+
+## Open questions about the spec
+1. **Does a crash count among its own "consecutive failures"?** Here it doesn't. The exponent is the
+   number of failures in a row before it, so the first restart waits the base delay.
+2. **What ends a run of consecutive failures?** A policy has no setting for that. Here the count goes
+   back to zero once the service has stayed up for a whole window.
+3. **Does the supervisor give up on a crash-looping service?** Here it marks the service and keeps
+   restarting it, so "how long it stayed down" is the sum of the delays. A supervisor that gives up
+   would leave it down from the first mark on.
+4. **What of a recorded crash that falls while the simulated service is down?** A stopped service
+   can't crash, so here it causes no restart, and is reported as skipped. Later crashes keep their
+   recorded times.
+
+## Rules that must always hold
+1. A delay before jitter is exactly base × multiplier ^ consecutive failures, rounded down to a whole
+   millisecond and never above the cap, however long the failures go on.
+2. Jitter never moves a delay by more than the stated fraction, and never below zero.
+3. My service is marked crash-looping at exactly the restart that takes the count in the trailing
+   window over the burst limit, and never before.
+4. Every crash that I give is accounted for: it causes one restart, or it fell while the service was
+   already down. No moment of downtime is counted twice.
+5. The same seed and inputs always give me the same timeline, whichever policies it's compared with
+   and whatever I ran before.
+6. A command that's refused or canceled changes nothing that I've set up.
