@@ -1,6 +1,10 @@
 // How long a restart waits.
 import big { Nat }
-import ./policy { Millis, Policy }
+import random { Rng }
+import ./policy { Fraction, Millis, Policy, max_ms }
+
+// Jitter is added after the cap, and can double a delay.
+pub type JitteredDelay = Int where 0 <= it <= 2 * max_ms
 
 // The delay before jitter, as SPEC.md defines it. The multiplier's units are thousandths.
 pub spec fn exact_delay(policy: Policy, failures: Int) -> Int {
@@ -49,6 +53,18 @@ fn capped_quotient(numerator: Nat, denominator: Nat, cap: Millis) -> Millis {
 
   division = numerator.div_rem(denominator) else panic("the denominator is a power of 1000")
   if division.quotient.to_u64() is some(ms) and ms < u64(cap) { Int(ms) } else { cap }
+}
+
+pub spec fn is_within_fraction(jittered: Int, delay: Int, fraction: Fraction) -> Bool {
+  (jittered - delay).abs() * 1000 <= delay * fraction.units
+}
+
+// Every whole millisecond within the fraction of `delay`, on either side, is equally likely.
+pub fn add_jitter(delay: Millis, fraction: Fraction, edit rng: Rng) -> JitteredDelay {
+  claim result >= 0 and is_within_fraction(result, delay, fraction)
+
+  spread = delay * fraction.units / 1000
+  rng.between(delay - spread, delay + spread)
 }
 
 // One more failure never makes a supervisor restart sooner, as an overflow would.

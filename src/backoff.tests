@@ -25,3 +25,21 @@ test "huge products stop at the cap" {
   expect delays(steep, 3) == [max_ms - 1, max_ms, max_ms]
   expect delays(doubling, 10_000).last() == 1000
 }
+
+fn possible_delays(delay: Millis, fraction: Fraction) -> List<Int> {
+  var rng = random.new(1), seen = Set<Int>()
+  for _ in 0..1000 { _ = seen.add(add_jitter(delay, fraction, edit rng)) }
+  seen.keys().sorted()
+}
+
+test "jitter reaches every whole millisecond in its range, and no other" {
+  expect possible_delays(10, 0) == [10]
+  expect possible_delays(10, 0.2) == [8, 9, 10, 11, 12]
+  expect possible_delays(10, 0.199) == [9, 10, 11]
+  expect possible_delays(2, 1) == [0, 1, 2, 3, 4]
+  expect possible_delays(0, 1) == [0]
+}
+
+test "full jitter on the longest delay doesn't overflow" {
+  expect possible_delays(max_ms, 1).any(delay => delay > max_ms)
+}
