@@ -1,0 +1,79 @@
+// Decides which restarts find the service crash-looping.
+import ./policy { Policy }
+
+// `declared` is the restart that goes over the burst limit. The service is then `still_looping`
+// until a restart is back within the limit.
+pub type Status = healthy | declared | still_looping
+
+// `in_window` counts the restarts in the trailing window, including this one.
+pub data Verdict { in_window: Size, status: Status }
+
+// A restart that's exactly one window old has left the window.
+pub spec fn count_in_window(times: [Size], at: Int, policy: Policy) -> Int {
+  if not 0 <= at < times.size { return 0 }
+  times[..at + 1].count(time => times[at] - time < policy.window)
+}
+
+pub spec fn is_over_limit(times: [Size], at: Int, policy: Policy) -> Bool {
+  count_in_window(times, at, policy) > policy.burst
+}
+
+// Returns a verdict for each of the restart times.
+pub fn judge(times: [Size], policy: Policy) -> List<Verdict> {
+  proved require times.is_sorted()
+  claim result.size == times.size
+  claim every at, verdict in result { is_right(verdict, times, at, policy) }
+
+  // A service that has restarted no more often than its policy allows is never blamed.
+  claim every at, verdict in result {
+    if at < policy.burst { verdict.status is :healthy }
+  }
+
+  var verdicts = List<Verdict>(), oldest = 0, was_looping = false
+  for at, time in times {
+    invariant verdicts.size == at and 0 <= oldest <= at
+    invariant every gone in 0..oldest { times[at - 1] - times[gone] >= policy.window }
+    invariant was_looping == is_over_limit(times, at - 1, policy)
+    invariant every earlier, verdict in verdicts { is_right(verdict, times, earlier, policy) }
+
+    while time - times[oldest] >= policy.window {
+      invariant 0 <= oldest <= at
+      invariant every gone in 0..oldest { time - times[gone] >= policy.window }
+
+      oldest += 1
+    }
+
+    in_window = at - oldest + 1
+    proof window_is_a_suffix(times, oldest, at, policy)
+    is_looping = in_window > policy.burst
+    verdicts.push(Verdict { in_window, status: next_status(was_looping, is_looping) })
+    was_looping = is_looping
+  }
+
+  verdicts
+}
+
+table next_status(was_looping: Bool, is_looping: Bool) -> Status {
+  _     | false => :healthy
+  false | true  => :declared
+  true  | true  => :still_looping
+}
+
+pub spec fn is_right(verdict: Verdict, times: [Size], at: Int, policy: Policy) -> Bool {
+  is_over = is_over_limit(times, at, policy)
+  verdict.in_window == count_in_window(times, at, policy)
+    and (verdict.status is :healthy) == not is_over
+    and (verdict.status is :declared) == (is_over and not is_over_limit(times, at - 1, policy))
+}
+
+proof fn window_is_a_suffix(times: [Size], oldest: Int, at: Int, policy: Policy) {
+  require 0 <= oldest <= at < times.size
+  require every i in 0..=at { (times[at] - times[i] < policy.window) == (i >= oldest) }
+  claim count_in_window(times, at, policy) == at - oldest + 1
+
+  prove times[..at + 1] == times[..oldest] + times[oldest..at + 1]
+
+  count_join(times[..oldest], times[oldest..at + 1], time => times[at] - time < policy.window)
+  prove times[..oldest].count(time => times[at] - time < policy.window) == 0
+  prove times[oldest..at + 1].count(time => times[at] - time < policy.window) == at - oldest + 1
+}
