@@ -23,3 +23,10 @@
 5. The same seed and inputs always give me the same timeline, whichever policies it's compared with
    and whatever I ran before.
 6. A command that's refused or canceled changes nothing that I've set up.
+
+## Other rules
+- A restart that's exactly one window old has left the window.
+- A crash at the very millisecond of a restart finds the service up, and so counts.
+- A service stays crash-looping until a restart is back within the limit. It can then be declared again.
+- Jitter is applied after the cap, so a jittered delay can be above the cap.
+- A base above the cap is allowed, and every delay is then the cap.
