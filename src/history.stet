@@ -1,0 +1,34 @@
+// A crash history, and how one is read from a list of times.
+import time
+import ./policy { Millis }
+import ./values { refuse }
+
+// The crashes are counted from `origin` if they were given as timestamps.
+pub data History { crashes: List<Millis>, origin: Moment? = none } where crashes.is_sorted()
+
+// Reads times from the start, such as 90s, or else RFC 3339 timestamps. They can be in any order.
+pub fn read_list(words: [Text]) -> History {
+  claim if succeeds { result.crashes.size == words.size }
+
+  if words.any(word => word.has(':')) { return read_timestamps(words) }
+  var crashes = List<Millis>()
+  for word in words { crashes.push(values.read_millis("crash time", word)) }
+  History { crashes: crashes.sorted() }
+}
+
+fn read_timestamps(words: [Text]) -> History {
+  var times = List<Int>()
+  for word in words {
+    moment = time.parse(word)
+      else refuse("crash time: '{word}' isn't a timestamp such as 2026-03-01T09:30:00Z")
+    times.push(moment.ms())
+  }
+
+  first = times.min() else panic("one of the words looked like a timestamp")
+  var crashes = List<Millis>()
+  for ms in times {
+    crashes.push(Millis.of(ms - first) else refuse("the crashes span more than 1000 years"))
+  }
+
+  History { crashes: crashes.sorted(), origin: Moment.from_ms(first) }
+}
