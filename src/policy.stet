@@ -21,3 +21,5 @@ pub data Policy {
   burst: BurstLimit,
   window: Window,
 }
+
+pub data NamedPolicy { name: Text, policy: Policy }

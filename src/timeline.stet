@@ -124,3 +124,5 @@ pub fn Timeline.first_declared(self) -> Size? {
 }
 
 pub fn Timeline.downtime(self) -> Int { @restarts.sum(restart => Int(restart.delay)) }
+
+pub fn Timeline.skipped(self) -> Int { @restarts.sum(restart => Int(restart.skipped)) }

@@ -1,0 +1,81 @@
+// The text of a replay: a comparison of the policies, and then the timeline of each.
+import time
+import unicode { Align }
+import ./crash_loop { Status }
+import ./history { History }
+import ./policy { NamedPolicy }
+import ./policy_text
+import ./timeline { Timeline }
+import ./values { format_millis }
+
+const year_10000 = Moment.from_seconds(253_402_300_800)
+
+pub fn render(policies: [NamedPolicy], history: History, seed: Int) -> Text uses nothing {
+  var summary: List<List<Text>> = [["policy", "restarts", "skipped", "downtime", "crash-looping"]]
+  var timelines = ""
+  for named in policies {
+    replayed = timeline.replay(named.policy, history.crashes, seed)
+    summary.push(summary_row(named.name, replayed, history.origin))
+    timelines.add("\n{named.name}: {policy_text.describe(named.policy)}\n")
+    timelines.add(timeline_table(replayed, history.origin))
+  }
+
+  unicode.format_table(summary, [:left, :right, :right, :right]) + timelines
+}
+
+fn summary_row(name: Str, replayed: Timeline, origin: Moment?) -> List<Text> {
+  declared = replayed.first_declared().map(ms => "declared at {format_time(ms, origin)}")
+  [
+    name,
+    "{replayed.restarts.size}",
+    "{replayed.skipped()}",
+    format_millis(replayed.downtime()),
+    declared else "never",
+  ]
+}
+
+fn timeline_table(replayed: Timeline, origin: Moment?) -> Text {
+  var rows: List<List<Text>> = [
+    ["#", "crash at", "n", "backoff", "delay", "restart at", "in window"],
+  ]
+  for at, restart in replayed.restarts {
+    verdict = replayed.verdicts[at]
+    rows.push([
+      "{at + 1}",
+      format_time(restart.crashed_at, origin),
+      "{restart.failures}",
+      format_millis(restart.backoff),
+      format_millis(restart.delay),
+      format_time(restart.time(), origin),
+      "{verdict.in_window}",
+      remarks(verdict.status, restart.skipped),
+    ])
+  }
+
+  unicode.format_table(rows, List.filled(7, Align.right))
+}
+
+fn remarks(status: Status, skipped: Size) -> Text {
+  var parts: List<Text> = match status {
+    :healthy => []
+    :declared => ["CRASH-LOOPING"]
+    :still_looping => ["still looping"]
+  }
+
+  if skipped > 0 { parts.push("{skipped} skipped") }
+  parts.join(", ")
+}
+
+// Shows a time as a timestamp if the history had them, and otherwise as hours from its start.
+fn format_time(ms: Size, origin: Moment?) -> Text {
+  if origin is some(start) {
+    moment = start + Duration.from_ms(ms)
+
+    // `format_ms` would show any later time as the last one of the year 9999.
+    return if moment >= year_10000 { "after 9999" } else { time.format_ms(moment) }
+  }
+
+  minutes = (ms / 60_000 % 60).zero_pad(2)
+  seconds = (ms / 1000 % 60).zero_pad(2)
+  "{ms / 3_600_000}:{minutes}:{seconds}.{(ms % 1000).zero_pad(3)}"
+}
