@@ -1,16 +1,68 @@
 // How the shell reads from its user and prints to them.
 import io
+import screen_io { ScreenIo }
+import terminal { NoTerminal }
+import extra/prompt
 import ./values { refuse }
 
-pub type Dialog { input: io.Reader, pub readonly lines_read: Int = 0 }
+// The user backed out of a command with Ctrl-C, Ctrl-D or Esc.
+pub data Canceled {}
 
-pub fn Dialog.new() -> Dialog { Dialog { input: io.stdin() } }
+const command_label = "backoff> "
 
-// Returns none at the end of the input.
+// If the input isn't a terminal it's a script, which is never prompted.
+pub type Dialog {
+  pub readonly is_interactive: Bool,
+  pub readonly lines_read: Int = 0,
+  editor: prompt.Input,
+  plain_input: io.Reader,
+}
+
+pub fn Dialog.new() -> Dialog {
+  Dialog {
+    is_interactive: Terminal.is_terminal(:input),
+    editor: prompt.Input.new(command_label, []),
+    plain_input: io.stdin(),
+  }
+}
+
+// Returns none at the end of the input. Text that was pasted may have several lines.
 pub fn Dialog.read_command(edit self) -> Text? {
-  line = try @input.read_line()
+  line = if @is_interactive {
+    terminal.prompt(screen => with ScreenIo = screen { @editor.read() }) catch NoTerminal(_) {
+      @read_plain(command_label)
+    }
+  } else {
+    @read_plain(command_label)
+  }
+
+  match line {
+    :text(typed) => typed
+    :interrupted => ""  // Ctrl-C only discards the line.
+    :eof => none
+  }
+}
+
+// Returns the answer, or `default` if there's only Enter.
+pub fn Dialog.ask(edit self, question: Str, default: Str) -> Text {
+  label = "  {question} [{default}]: "
+  var editor = prompt.Input.new(label, [])
+  line = terminal.prompt(screen => with ScreenIo = screen { editor.read() }) catch NoTerminal(_) {
+    @read_plain(label)
+  }
+
+  :text(answer) = line else fail Canceled {}
+  if answer.is_blank() { default } else { answer.trim() }
+}
+
+// Reads a line from a script, or from a terminal that can't run the line editor.
+fn Dialog.read_plain(edit self, label: Str) -> prompt.LineResult {
+  if @is_interactive { _ = Stderr.write(label) }
+  line = @plain_input.read_line() else return :eof
   @lines_read += 1
-  Text(line.utf8() else refuse("the line isn't UTF-8"))
+  :text(line.utf8() else refuse("the line isn't UTF-8"))
 }
 
 pub fn show(text: Str) { io.write_stdout(text) }
+
+pub fn complain(message: Str) { io.print_error(message) }

@@ -1,5 +1,6 @@
 // These tests run the real main on a simulated machine.
-import server/scenarios { CommandResult, run_command }
+import extra/tui
+import server/scenarios { CommandResult, HostProcess, becomes_true, run_command, start_command }
 
 fn with_tool(scene: fn()) { scenarios.run(main, autostart: false, scene) }
 
@@ -80,5 +81,73 @@ test "empty input, help and a wrong argument" with scenarios {
     expect run_script("help").stdout.contains("replay bursts")
     expect run_command("--help").stdout.contains("usage")
     expect run_command("extra").exit_code == 2
+  })
+}
+
+const ctrl_c = "\u{3}"
+const ctrl_d = "\u{4}"
+
+fn screen(app: HostProcess) -> Text {
+  // The fake terminal doesn't echo Enter, so plain prompts share a line, which mustn't wrap.
+  var pane = tui.Pane.new(200, 24, 0)
+  _ = pane.push(app.terminal_output().bytes)
+  pane.frame(0).text()
+}
+
+// Types the keys, and waits for the screen to show the text.
+fn press(app: HostProcess, keys: Str, expected: Str) {
+  app.type_text(keys)
+  _ = becomes_true(1s, () => screen(app).contains(expected))
+  expect screen(app).contains(expected)
+}
+
+fn start_shell(variables: Str = "") -> HostProcess {
+  app = start_command(variables, has_terminal: true)
+  press(app, "", "backoff>")
+  app
+}
+
+test "a policy is defined by questions, and a bad answer is asked again" with scenarios {
+  variables = each("", "TERM=dumb")
+  with_tool(() => {
+    app = start_shell(variables)
+    press(app, "policy web\r", "Base delay [1s]:")
+    press(app, "250ms\r", "Multiplier [2]:")
+    press(app, "0.5\r", "multiplier: '0.5' is less than 1")
+    press(app, "1.5\r", "Cap [1m]:")
+    press(app, "\r", "Jitter fraction [0]:")
+    press(app, " 0.2 \r", "Burst limit [5]:")
+    press(app, "3\r", "Window length [5m]:")
+    press(app, "90s\r", "web: base=250ms multiplier=1.5 cap=1m jitter=0.2 burst=3 window=1m30s")
+    app.type_text("quit\r")
+    expect app.wait_for_exit(1s) == 0
+  })
+}
+
+test "a mistake or a canceled command leaves the shell as it was" with scenarios {
+  with_tool(() => {
+    app = start_shell()
+    press(app, "policy web base=3s\r", "web: base=3s")
+    press(app, "policy web base=4s cap=never\r", "cap: 'never' isn't")
+    press(app, "policy web\r", "Base delay [3s]:")
+    press(app, "5s\r", "Multiplier [2]:")
+    press(app, ctrl_c, "canceled")
+    press(app, "half a line{ctrl_c}policies\r", "web     3s")
+    app.type_text(ctrl_d)
+    expect app.wait_for_exit(1s) == 0
+  })
+}
+
+test "a paste can hold several commands and a column of times" with scenarios {
+  with_tool(() => {
+    paste = "policy a base=1s  # mine\nreplay\n0s\n5s  # the outage\n9s\n"
+    press(start_shell(), "\u{1b}[200~{paste}\u{1b}[201~\r", "3 crashes, seed 1")
+  })
+}
+
+test "a script is never asked a question" with scenarios {
+  with_tool(() => {
+    expect run_script("policy a\nseed\n").stdout
+      == "a: base=1s multiplier=2 cap=1m jitter=0 burst=5 window=5m\nseed 1\n"
   })
 }

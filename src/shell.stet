@@ -1,12 +1,14 @@
 // The shell's commands.
 import unicode
-import ./dialog { Dialog }
+import ./dialog { Canceled, Dialog }
+import ./policy { Policy }
 import ./policy_text { Field }
 import ./session { Session }
-import ./values { refuse }
+import ./values { Refusal, refuse }
 
 const help = """
-  policy NAME SETTING=VALUE...  define a policy, or change some of its settings:
+  policy NAME                   define or change a policy, one question at a time
+  policy NAME SETTING=VALUE...  the same in one line. The settings and their defaults:
                                 base=1s multiplier=2 cap=1m jitter=0 burst=5 window=5m
   policies                      list the policies
   pick NAME...                  pick the policies to compare
@@ -31,14 +33,38 @@ type Command = policy | policies | pick | replay | seed | help | quit
 
 pub type Next = carry_on | stop
 
-// Reads one command and carries it out.
+// Reads the next input and carries it out.
 pub fn step(edit session: Session, edit user: Dialog) -> Next {
-  // A command that's refused changes nothing.
-  claim if fails values.Refusal(_) { identical(session, old session) }
+  input = user.read_command() else return :stop
+  for words in split_commands(input) {
+    if run_command(edit session, edit user, words) is :stop { return :stop }
+  }
 
-  line = user.read_command() else return :stop
-  words = line.cut('#').0.replace(",", " ").words().map(word => Text(word))
-  name = words.first() else return :carry_on
+  :carry_on
+}
+
+// Returns the words of each command. In pasted text, a line that doesn't begin with a command
+// continues the one before, so that a column of crash times can follow `replay`.
+fn split_commands(input: Str) -> List<List<Text>> {
+  var commands = List<List<Text>>()
+  for line in input.lines() {
+    words = line.cut('#').0.replace(",", " ").words().map(word => Text(word))
+    first = words.first() else continue
+    if commands.is_empty() or Command.from_name(first) is not none {
+      commands.push(words)
+    } else {
+      commands[commands.size - 1].extend(words)
+    }
+  }
+
+  commands
+}
+
+fn run_command(edit session: Session, edit user: Dialog, words: [Text]) -> Next {
+  // A command that's refused or canceled changes nothing.
+  claim if fails Refusal(_) or fails Canceled(_) { identical(session, old session) }
+
+  name = words[0]
   command = Command.from_name(name) else refuse("'{name}' isn't a command, so try: help")
   arguments = words[1..]
   if command is :policies | :help | :quit and not arguments.is_empty() {
@@ -46,7 +72,7 @@ pub fn step(edit session: Session, edit user: Dialog) -> Next {
   }
 
   match command {
-    :policy => define_policy(edit session, arguments)
+    :policy => define_policy(edit session, edit user, arguments)
     :policies => dialog.show(policy_table(session))
     :pick => pick(edit session, arguments)
     :replay => dialog.show(session.replay(arguments))
@@ -58,16 +84,39 @@ pub fn step(edit session: Session, edit user: Dialog) -> Next {
   :carry_on
 }
 
-fn define_policy(edit session: Session, arguments: [Text]) {
+fn define_policy(edit session: Session, edit user: Dialog, arguments: [Text]) {
   name = arguments.first() else refuse("give the policy a name, as in: policy fast")
   if name.has('=') or name.chars.any(char => char.is_unsafe_to_print()) {
     refuse("'{name}' can't be a name, so begin with one, as in: policy fast base=100ms")
   }
 
   current = session.policies.get(name) else policy_text.defaults
-  policy = policy_text.with_settings(current, arguments[1..])
+  policy = if arguments.size == 1 and user.is_interactive {
+    ask_for_settings(edit user, current)
+  } else {
+    policy_text.with_settings(current, arguments[1..])
+  }
+
   session.define(name, policy)
   dialog.show("{name}: {policy_text.describe(policy)}\n")
+}
+
+// Asks each question again until its answer is valid.
+fn ask_for_settings(edit user: Dialog, current: Policy) -> Policy {
+  var policy = current
+  for field in Field.all {
+    loop {
+      answer = user.ask(field.question, policy_text.get(current, field))
+      policy_text.set(edit policy, field, answer) catch refusal {
+        dialog.complain("  {refusal.message}")
+        continue
+      }
+
+      break
+    }
+  }
+
+  policy
 }
 
 fn policy_table(session: Session) -> Text {
