@@ -1,6 +1,6 @@
 // How the shell reads from its user and prints to them.
 import io
-import screen_io { ScreenIo }
+import screen_io { Interrupted, ScreenIo }
 import terminal { NoTerminal }
 import extra/prompt
 import ./values { refuse }
@@ -53,6 +53,26 @@ pub fn Dialog.ask(edit self, question: Str, default: Str) -> Text {
 
   :text(answer) = line else fail Canceled {}
   if answer.is_blank() { default } else { answer.trim() }
+}
+
+// Returns the choices that the user leaves marked in a menu, or none if a menu can't be shown.
+pub fn Dialog.choose(self, question: Str, choices: [Text], marked: Set<Text>) -> List<Text>? {
+  if not @is_interactive { return none }
+
+  var menu = prompt.Menu.new(question, choices)
+  for at, choice in choices {
+    if marked.has(choice) { menu.mark(at) }
+  }
+
+  // Ctrl-C is caught inside, since an Interrupted from `terminal.prompt` is a signal to exit.
+  chosen = terminal.prompt(screen => with ScreenIo = screen {
+    menu.multi_select() catch Interrupted(_) { none }
+  }) catch NoTerminal(_) {
+    return none
+  }
+
+  positions = chosen else fail Canceled {}
+  positions.map(at => choices[at])
 }
 
 // Reads a line from a script, or from a terminal that can't run the line editor.

@@ -25,6 +25,12 @@ pub fn Session.define(edit self, name: Str, policy: Policy) {
   @policies[name] = policy
 }
 
+pub fn Session.require_policy(self) {
+  if @policies.is_empty() {
+    refuse("there's no policy yet, so define one with: policy NAME")
+  }
+}
+
 pub fn Session.pick(edit self, names: [Text]) {
   claim if fails { identical(self, old self) }
 

@@ -11,7 +11,7 @@ const help = """
   policy NAME SETTING=VALUE...  the same in one line. The settings and their defaults:
                                 base=1s multiplier=2 cap=1m jitter=0 burst=5 window=5m
   policies                      list the policies
-  pick NAME...                  pick the policies to compare
+  pick [NAME...]                pick the policies to compare, from a menu or by name
   replay TIME...                replay crashes at 0s 5s 1m30s, or at timestamps
                                 such as 2026-03-01T09:30:00Z
   replay steady count=20 gap=10s
@@ -74,7 +74,7 @@ fn run_command(edit session: Session, edit user: Dialog, words: [Text]) -> Next 
   match command {
     :policy => define_policy(edit session, edit user, arguments)
     :policies => dialog.show(policy_table(session))
-    :pick => pick(edit session, arguments)
+    :pick => pick(edit session, user, arguments)
     :replay => dialog.show(session.replay(arguments))
     :seed => set_seed(edit session, arguments)
     :help => dialog.show(help)
@@ -131,8 +131,16 @@ fn policy_table(session: Session) -> Text {
   unicode.format_table(rows, [])
 }
 
-fn pick(edit session: Session, names: [Text]) {
-  session.pick(names)
+fn pick(edit session: Session, user: Dialog, names: [Text]) {
+  session.require_policy()
+  if names.is_empty() {
+    chosen = user.choose("Policies to compare", session.policies.keys(), session.picked)
+      else refuse("a menu can't be shown here, so name the policies, as in: pick fast slow")
+    session.pick(chosen)
+  } else {
+    session.pick(names)
+  }
+
   dialog.show("comparing {session.compared().map(named => named.name).join(", ")}\n")
 }
 
