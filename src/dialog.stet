@@ -2,6 +2,8 @@
 import io
 import screen_io { Interrupted, ScreenIo }
 import terminal { NoTerminal }
+import unicode
+import user
 import extra/prompt
 import ./values { refuse }
 
@@ -84,5 +86,23 @@ fn Dialog.read_plain(edit self, label: Str) -> prompt.LineResult {
 }
 
 pub fn show(text: Str) { io.write_stdout(text) }
+
+// Uses the pager if the output is a terminal and the text wouldn't fit on it.
+pub fn show_paged(text: Str) {
+  :ok(columns, rows) = Terminal.size(:output) else return show(text)
+  if not Terminal.is_terminal(:output) or fits(text, columns, rows) { return show(text) }
+
+  user.any_pager(add => add(text)) catch e {
+    if e.cause is :stopped { return }  // The user left it by Ctrl-C.
+    show(text)
+    complain("the report was printed, since {e}")
+  }
+}
+
+// The last row is needed for the next prompt.
+fn fits(text: Str, columns: Int, rows: Int) -> Bool {
+  if columns < 1 or text.count("\n") >= rows { return false }
+  text.lines().sum(line => max(1, unicode.display_width(line).ceil_div(columns))) < rows
+}
 
 pub fn complain(message: Str) { io.print_error(message) }

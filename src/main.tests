@@ -1,4 +1,5 @@
 // These tests run the real main on a simulated machine.
+import exec { Script }
 import extra/tui
 import server/scenarios { CommandResult, HostProcess, becomes_true, run_command, start_command }
 
@@ -177,5 +178,31 @@ test "with no menu, policies are picked by name" with scenarios {
   with_tool(() => {
     expect run_script("policy a\npick\n").stderr.contains("line 2: a menu can't be shown here")
     press(start_shell("TERM=dumb"), "policy a cap=1\rpick\r", "a menu can't be shown here")
+  })
+}
+
+test "only a timeline that's too long for the terminal goes to the pager" with scenarios {
+  with_tool(() => {
+    Exec.register("sh", Script { steps: [:read_to_end] })
+    app = start_shell()
+    press(app, "policy a base=1\rreplay steady count=3\r", "0:00:20.004")
+    expect Exec.calls.is_empty()
+
+    app.type_text("replay steady count=100\r")
+    expect becomes_true(1s, () => Exec.calls.size == 1)
+    press(app, "seed 5\r", "seed 5\nbackoff>")
+    expect not app.terminal_output().contains("count=100 gap")
+
+    expect run_script("policy a\nreplay steady count=100").stdout.contains("count=100 gap")
+    expect Exec.calls.size == 1
+  })
+}
+
+test "the report is printed if the pager can't be run" with scenarios {
+  with_tool(() => {
+    Exec.register("sh", Script { steps: [], runnable: false })
+    app = start_shell()
+    press(app, "policy a base=1\rreplay steady count=100\r", "the report was printed, since")
+    expect app.terminal_output().contains("count=100 gap")
   })
 }

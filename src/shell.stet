@@ -7,25 +7,26 @@ import ./session { Session }
 import ./values { Refusal, refuse }
 
 const help = """
-  policy NAME                   define or change a policy, one question at a time
-  policy NAME SETTING=VALUE...  the same in one line. The settings and their defaults:
-                                base=1s multiplier=2 cap=1m jitter=0 burst=5 window=5m
-  policies                      list the policies
-  pick [NAME...]                pick the policies to compare, from a menu or by name
-  replay TIME...                replay crashes at 0s 5s 1m30s, or at timestamps
-                                such as 2026-03-01T09:30:00Z
+  policy NAME          define or change a policy, one question at a time
+  policy NAME base=1s multiplier=2 cap=1m jitter=0 burst=5 window=5m
+                       the same in one line, where any setting can be left out
+  policies             list the policies
+  pick [NAME...]       pick the policies to compare, from a menu or by name
+  replay TIME...       replay crashes at times such as 0s 5s 1m30s, or at
+                       timestamps such as 2026-03-01T09:30:00Z
   replay steady count=20 gap=10s
   replay random count=20 gap=10s
   replay bursts count=20 gap=10s size=5 pause=10m
-                                replay a generated pattern
-  replay                        replay the last crashes again
-  seed [NUMBER]                 show or set the seed for jitter and random patterns
-  help                          show this
-  quit                          leave
+                       replay a generated pattern
+  replay               replay the last crashes again
+  seed [NUMBER]        show or set the seed for jitter and random patterns
+  help                 show this
+  quit                 leave
 
-  A time is written as 250ms, 1.5s or 1h30m, and a plain number is milliseconds.
-  In a timeline, n is the number of consecutive failures before the crash, backoff
-  is the delay before jitter, and a crash is skipped if the service was already down.
+  The values above are the defaults. A time is written as 250ms, 1.5s or 1h30m,
+  and a plain number is milliseconds. In a timeline, n is the number of
+  consecutive failures before the crash, backoff is the delay before jitter,
+  and a crash is skipped if the service was already down.
 
   """
 
@@ -75,7 +76,7 @@ fn run_command(edit session: Session, edit user: Dialog, words: [Text]) -> Next 
     :policy => define_policy(edit session, edit user, arguments)
     :policies => dialog.show(policy_table(session))
     :pick => pick(edit session, user, arguments)
-    :replay => dialog.show(session.replay(arguments))
+    :replay => dialog.show_paged(session.replay(arguments))
     :seed => set_seed(edit session, arguments)
     :help => dialog.show(help)
     :quit => return :stop
