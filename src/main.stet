@@ -32,6 +32,7 @@ fn main() -> u8 {
             "backoff: line {user.lines_read}: {system.unquoted_line(refusal.message)}",
           )
         }
+        io.Error { reason: :closed, .. } => return 141  // as any tool ends after `| head`
         else => return io.report(2, "backoff: {e}")
       }
 

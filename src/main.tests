@@ -85,6 +85,16 @@ test "empty input, help and a wrong argument" with scenarios {
   })
 }
 
+test "a reader that goes away ends the program quietly" with scenarios {
+  with_tool(() => {
+    app = start_command("")
+    app.close_output()
+    app.type_text("help\n")
+    expect app.wait_for_exit(1m) == 141
+    expect app.stderr() == ""
+  })
+}
+
 const ctrl_c = "\u{3}"
 const ctrl_d = "\u{4}"
 
