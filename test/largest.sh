@@ -1,0 +1,30 @@
+#!/bin/sh
+# Runs the largest patterns, and a list of a million times, through the built program.
+set -eu
+
+# Expects the last line of the script's output to match the pattern, ignoring the columns' padding.
+expect_last_line() {
+  "$PROGRAM" < script > out
+  last=$(tail -n 1 out | tr -s ' ' | sed 's/^ //')
+  [ "$last" = "$1" ] || { echo "expected '$1', but got '$last'"; exit 1; }
+}
+
+# Every one of a million restarts stays in the window, and the last is the first over the limit.
+cat > script <<'END'
+policy a base=1ms multiplier=1 burst=999999 window=1000y
+replay steady count=1000000 gap=1s
+END
+expect_last_line '1000000 277:46:39.000 999999 1ms 1ms 277:46:39.001 1000000 CRASH-LOOPING'
+test "$(grep -c CRASH-LOOPING out)" = 1
+
+# The slowest growth needs the largest exact fractions. 1.001 ^ 24075 was worked out separately.
+cat > script <<'END'
+policy a base=1ms multiplier=1.001 cap=1000y window=1000y
+replay steady count=1000000 gap=8h
+END
+delay=326d12h19m54.32s
+expect_last_line "24076 7993944:00:00.000 24075 $delay $delay 8001780:19:54.320 24076 still looping, 756 skipped"
+
+# The times come in reverse order, and all but the first fall in one delay.
+{ echo 'policy a base=1h cap=1h'; printf 'replay '; seq 999999 -1 0 | tr '\n' ' '; } > script
+expect_last_line '1 0:00:00.000 0 1h 1h 1:00:00.000 1 999999 skipped'
