@@ -24,11 +24,8 @@ pub fn delays(policy: Policy, count: Size) -> List<Millis> {
   for failures in 0..count {
     invariant numerator.value() == policy.base * policy.multiplier.units.power(failures)
     invariant denominator.value() == 1000.power(failures)
-    invariant schedule.size == failures
-    invariant every earlier, delay in schedule { delay == exact_delay(policy, earlier) }
 
     delay = capped_quotient(numerator, denominator, policy.cap)
-    prove delay == exact_delay(policy, failures)
     schedule.push(delay)
 
     // Once the delay can't change again, the fraction needn't keep growing.

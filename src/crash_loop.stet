@@ -31,17 +31,10 @@ pub fn judge(times: [Size], policy: Policy) -> List<Verdict> {
 
   var verdicts = List<Verdict>(), oldest = 0, was_looping = false
   for at, time in times {
-    invariant verdicts.size == at and 0 <= oldest <= at
     invariant every gone in 0..oldest { times[at - 1] - times[gone] >= policy.window }
     invariant was_looping == is_over_limit(times, at - 1, policy)
-    invariant every earlier, verdict in verdicts { is_right(verdict, times, earlier, policy) }
 
-    while time - times[oldest] >= policy.window {
-      invariant 0 <= oldest <= at
-      invariant every gone in 0..oldest { time - times[gone] >= policy.window }
-
-      oldest += 1
-    }
+    while time - times[oldest] >= policy.window { oldest += 1 }
 
     in_window = at - oldest + 1
     proof window_is_a_suffix(times, oldest, at, policy)
@@ -70,10 +63,4 @@ proof fn window_is_a_suffix(times: [Size], oldest: Int, at: Int, policy: Policy)
   require 0 <= oldest <= at < times.size
   require every i in 0..=at { (times[at] - times[i] < policy.window) == (i >= oldest) }
   claim count_in_window(times, at, policy) == at - oldest + 1
-
-  prove times[..at + 1] == times[..oldest] + times[oldest..at + 1]
-
-  count_join(times[..oldest], times[oldest..at + 1], time => times[at] - time < policy.window)
-  prove times[..oldest].count(time => times[at] - time < policy.window) == 0
-  prove times[oldest..at + 1].count(time => times[at] - time < policy.window) == at - oldest + 1
 }

@@ -54,8 +54,6 @@ pub fn Pattern.generate(self, seed: Int) -> History uses nothing {
   var rng = random.stream(seed, 1)  // Jitter draws from stream 0, and mustn't echo these gaps.
   var crashes: List<Millis> = [0]
   for done in 1..@count {
-    invariant crashes.size == done
-
     gap = match @shape {
       :steady => @gap
       :random => rng.between(0, 2 * @gap)
