@@ -30,3 +30,16 @@
 - A service stays crash-looping until a restart is back within the limit. It can then be declared again.
 - Jitter is applied after the cap, so a jittered delay can be above the cap.
 - A base above the cap is allowed, and every delay is then the cap.
+- A time is a whole number of milliseconds, up to 1000 years, and a window is at least 1ms.
+- A multiplier is at least 1 and a jitter fraction is from 0 to 1, each with up to three decimal places.
+- A generated pattern starts at time zero, and has at most 1,000,000 crashes, since its report is held
+  in memory.
+- Crash times can be in any order, and can repeat. One list can't mix times and timestamps.
+- Timestamps are shown in UTC, and a fraction of a millisecond in one is dropped.
+- A comma parts words as a space does, so `1,000` is two crash times. `#` begins a comment.
+- In pasted text, a line that doesn't begin with a command continues the one before. A mistake drops
+  the rest of the paste.
+- A new policy is picked at once. Changing a policy keeps the settings that aren't given.
+- Piped commands are never prompted: `policy NAME` takes the defaults, and `pick` needs names.
+- If the pager fails, the report is printed instead.
+- Nothing is saved when the shell ends.

@@ -46,6 +46,13 @@ test "a script defines, picks and replays" with scenarios {
   })
 }
 
+test "a seed gives the timeline that README.md shows" with scenarios {
+  with_tool(() => {
+    output = run_script("policy eager base=200ms jitter=0.2 burst=3\nreplay 0s 1s 3s 7s 20m").stdout
+    expect output.contains("3.189s  declared at 0:00:08.530")
+  })
+}
+
 table Mistake | line: Str           | message: Str {
   unknown     | "restart"           | "'restart' isn't a command, so try: help"
   extra       | "policies all"      | "policies takes nothing after it"
