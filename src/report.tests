@@ -1,4 +1,4 @@
-import ./policy { Policy }
+import ./policy { Millis, Policy }
 
 const eager = NamedPolicy {
   name: "eager",
@@ -51,4 +51,76 @@ test "a policy's timeline doesn't depend on what it's compared with" (
   compared = render([NamedPolicy { name: "other", policy: first }, mine], crashes, seed)
   (_, some(own_timeline)) = alone.cut_text("\n\n") else panic("a blank line follows the summary")
   expect compared.ends_with(own_timeline)
+}
+
+// These read a printed cell without any of the code that wrote it.
+fn read_length(cell: Str) -> Int? { time.parse_duration(cell)?.ms() }
+
+fn read_time(cell: Str, origin: Moment?) -> Int? {
+  if origin is some(start) { return (try time.parse(cell)).ms() - start.ms() }
+
+  (hours, rest) = cell.cut(':')
+  within_hour = try time.parse("1970-01-01T00:{try rest}Z")
+  (try hours.to_int()) * 3_600_000 + within_hour.ms()
+}
+
+fn expect_summary(line: Str, replayed: Timeline, crash_count: Size, origin: Moment?) {
+  cells = line.words().list()
+  expect cells[1].to_int() == replayed.restarts.size
+  expect cells[2].to_int() == crash_count - replayed.restarts.size
+  expect read_length(cells[3]) == replayed.restarts.sum(restart => Int(restart.delay))
+  if replayed.verdicts.find_where(verdict => verdict.status is not :healthy) is some(at) {
+    expect cells[4..6] == ["declared", "at"]
+    expect read_time(cells[6], origin) == replayed.restarts[at].time()
+  } else {
+    expect cells[4..] == ["never"]
+  }
+}
+
+fn expect_row(line: Str, replayed: Timeline, at: Size, origin: Moment?) {
+  cells = line.words().list()
+  restart = replayed.restarts[at]
+  verdict = replayed.verdicts[at]
+  expect cells[0].to_int() == at + 1
+  expect read_time(cells[1], origin) == restart.crashed_at
+  expect cells[2].to_int() == restart.failures
+  expect read_length(cells[3]) == restart.backoff
+  expect read_length(cells[4]) == restart.delay
+  expect read_time(cells[5], origin) == restart.crashed_at + restart.delay
+  expect cells[6].to_int() == verdict.in_window
+  expect line.contains("CRASH-LOOPING") == (verdict.status is :declared)
+  expect line.contains("still looping") == (verdict.status is :still_looping)
+  expect line.contains("skipped") == (restart.skipped > 0)
+  expect restart.skipped == 0 or line.ends_with(" {restart.skipped} skipped")
+}
+
+// The first policy always has jitter, so that its backoffs and delays differ.
+test "the printed report reads back as the timelines that were computed" (
+  policies: List<Policy>,
+  crashes: List<Millis>,
+  start: Millis?,
+  seed: Int,
+) {
+  origin = start.map(ms => Moment.from_ms(ms))
+  history = History { crashes: crashes.sorted(), origin }
+  var compared: List<NamedPolicy> = [
+    NamedPolicy { name: "jittery", policy: Policy { ..eager.policy, jitter: 0.5 } },
+  ]
+  for at, policy in policies { compared.push(NamedPolicy { name: "p{at}", policy }) }
+
+  text = render(compared, history, seed)
+  sections = text.split_text("\n\n").list()
+  expect sections.size == 1 + compared.size
+  summary = sections[0].lines()
+  expect summary.size == 1 + compared.size
+  for place, named in compared {
+    replayed = timeline.replay(named.policy, history.crashes, seed)
+    expect summary[1 + place].starts_with("{named.name} ")
+    expect_summary(summary[1 + place], replayed, crashes.size, origin)
+
+    lines = sections[1 + place].lines()
+    expect lines[0] == "{named.name}: {policy_text.describe(named.policy)}"
+    expect lines.size == 2 + replayed.restarts.size
+    for at, line in lines[2..] { expect_row(line, replayed, at, origin) }
+  }
 }
