@@ -263,11 +263,68 @@ test "only a timeline that's too long for the terminal goes to the pager" with s
   })
 }
 
-test "the report is printed if the pager can't be run" with scenarios {
+const long_replay = "policy a base=1 jitter=1\nreplay random count=100\n"
+
+fn piped_report() -> Text {
+  output = run_script(long_replay).stdout
+  (_, some(report)) = output.cut('\n') else panic("the policy is printed before the report")
+  report
+}
+
+fn start_long_replay() -> HostProcess {
+  app = start_shell()
+  app.type_text(long_replay.replace("\n", "\r"))
+  app
+}
+
+test "the pager is given the whole report" with scenarios {
   with_tool(() => {
-    Exec.register("sh", Script { steps: [], runnable: false })
-    app = start_shell()
-    press(app, "policy a base=1\rreplay steady count=100\r", "the report was printed, since")
-    expect app.terminal_output().contains("count=100 gap")
+    Exec.register("sh", Script { steps: [:read_to_end] })
+    press(start_long_replay(), "seed 5\r", "seed 5\nbackoff>")
+    expect Exec.stdin_of(0) == piped_report()
+    expect Exec.stdin_of(0).starts_with("random count=100 gap=10s, seed 1\n")
+  })
+}
+
+test "the whole report is printed if the pager can't be run, or fails" with scenarios {
+  pager = each(Script { runnable: false }, Script { steps: [:read_to_end], code: 1 })
+  with_tool(() => {
+    Exec.register("sh", pager)
+    app = start_long_replay()
+    press(app, "", "the report was printed, since")
+    expect app.terminal_output().replace("\r\n", "\n").contains(piped_report())
+  })
+}
+
+test "leaving the pager early goes back to the prompt, without the report" with scenarios {
+  with_tool(() => {
+    Exec.register("sh", Script { steps: [:read_until("seed 1")] })
+    app = start_long_replay()
+    press(app, "seed 5\r", "seed 5\nbackoff>")
+    expect Exec.calls.size == 1 and not app.terminal_output().contains("in window")
+  })
+}
+
+// With the heading and the summary, this report has 7 lines besides its restarts.
+test "a report is paged as soon as it would push the prompt off the terminal" with scenarios {
+  (count, is_paged) = each((16, false), (17, true))
+  with_tool(() => {
+    Exec.register("sh", Script { steps: [:read_to_end] })
+    press(
+      start_shell(),
+      "policy a base=1 cap=1\rreplay steady count={count} gap=1h\rseed 5\r",
+      "seed 5\nbackoff>",
+    )
+    expect Exec.calls.size == if is_paged { 1 } else { 0 }
+  })
+}
+
+test "a report isn't paged if the output is piped, though the input is a terminal" with scenarios {
+  with_tool(() => {
+    app = start_command("", has_piped_output: true, has_terminal: true)
+    app.type_text("{long_replay}quit\n".replace("\n", "\r"))
+    expect app.wait_for_exit(1s) == 0
+    expect app.stdout() == run_script(long_replay).stdout
+    expect Exec.calls.is_empty()
   })
 }
