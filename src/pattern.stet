@@ -1,7 +1,7 @@
 // Generated crash histories.
 import random
 import ./history { History }
-import ./policy { Millis }
+import ./policy { Millis, max_ms }
 import ./values { format_millis, refuse }
 
 // A timeline is held in memory, so without this a mistyped count could end the session.
@@ -47,13 +47,43 @@ pub fn Pattern.describe(self) -> Text {
   if @shape is :bursts { "{common} size={@size} pause={format_millis(@pause)}" } else { common }
 }
 
-// The first crash is at time zero.
+// Whether README.md allows this gap before the crash at position `at`.
+pub spec fn Pattern.allows_gap(self, at: Int, gap: Int) -> Bool {
+  match @shape {
+    :steady => gap == @gap
+    :random => 0 <= gap <= 2 * @gap
+    :bursts => gap == if at % @size == 0 { @pause } else { @gap }
+  }
+}
+
+pub spec fn Pattern.longest_gap(self) -> Int {
+  match @shape {
+    :steady => @gap
+    :random => 2 * @gap
+    :bursts => max(@gap, @pause)
+  }
+}
+
 pub fn Pattern.generate(self, seed: Int) -> History uses nothing {
-  claim if succeeds { result.crashes.size == @count }
+  claim if succeeds {
+    result.crashes.size == @count and result.crashes[0] == 0 and result.origin is none
+  }
+
+  claim if succeeds {
+    every at in 1..result.crashes.size {
+      @allows_gap(at, result.crashes[at] - result.crashes[at - 1])
+    }
+  }
+
+  claim if (@count - 1) * @longest_gap() <= max_ms { succeeds }
 
   var rng = random.stream(seed, 1)  // Jitter draws from stream 0, and mustn't echo these gaps.
   var crashes: List<Millis> = [0]
   for done in 1..@count {
+    invariant crashes.size == done and crashes[0] == 0
+    invariant crashes[done - 1] <= (done - 1) * @longest_gap()
+    invariant every at in 1..done { @allows_gap(at, crashes[at] - crashes[at - 1]) }
+
     gap = match @shape {
       :steady => @gap
       :random => rng.between(0, 2 * @gap)

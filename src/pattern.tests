@@ -1,3 +1,5 @@
+import ./policy { Policy }
+import ./timeline
 import ./values { Refusal }
 
 test "a steady pattern crashes at even gaps" {
@@ -15,6 +17,48 @@ test "a random pattern follows its seed, and keeps to its average gap" {
   expect pattern.generate(1) == pattern.generate(1)
   expect pattern.generate(1) != pattern.generate(2)
   expect 950_000 < pattern.generate(1).crashes[1000] < 1_050_000
+}
+
+fn gaps(crashes: [Millis]) -> List<Int> {
+  List.filled_by(crashes.size - 1, at => crashes[at + 1] - crashes[at])
+}
+
+test "random gaps are spread evenly from 0 to twice the gap" {
+  drawn = gaps(read_pattern(:random, ["count=9001", "gap=4"]).generate(1).crashes)
+  expect Set.of(drawn).keys().sorted() == [0, 1, 2, 3, 4, 5, 6, 7, 8]
+  for length in 0..=8 { expect 900 < drawn.count(gap => gap == length) < 1100 }
+}
+
+// The gaps and the delays are both drawn from 0 to 2000s, so one stream would make them the same
+// numbers. Two streams make a pair the same about once in two million.
+test "jitter doesn't echo the random gaps of the same seed" {
+  seed = each(1, 0, -1, 42, Int.max_value())
+  drawn = gaps(read_pattern(:random, ["count=21", "gap=1000s"]).generate(seed).crashes)
+  policy = Policy { base: 1_000_000, multiplier: 1, cap: 1_000_000, jitter: 1, burst: 0, window: 1 }
+  far_apart = read_pattern(:steady, ["count=20", "gap=1h"]).generate(seed).crashes
+  delays = timeline.replay(policy, far_apart, seed).restarts.map(restart => Int(restart.delay))
+  expect delays.size == 20
+  expect not delays.any(delay => drawn.has(delay))
+}
+
+// A seed that someone wrote down has to give the same crashes after an upgrade. These were worked
+// out separately, from the published xoshiro256** and SplitMix64.
+test "a seed's random crashes never change" {
+  expect read_pattern(:random, ["count=5"]).generate(42).crashes
+    == [0, 19_875, 29_859, 43_986, 62_391]
+}
+
+test "the defaults are the ones that README.md gives" {
+  expect Shape.all.map(shape => read_pattern(shape, []).describe()) == [
+    "steady count=20 gap=10s",
+    "random count=20 gap=10s",
+    "bursts count=20 gap=10s size=5 pause=10m",
+  ]
+}
+
+test "a burst has at least one crash" {
+  expect read_pattern(:bursts, ["size=0"]) fails Refusal { .. }
+  expect read_pattern(:bursts, ["count=3", "size=1", "pause=7"]).generate(1).crashes == [0, 7, 14]
 }
 
 test "a count out of range, or another shape's setting, is refused" {
