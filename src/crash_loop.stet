@@ -64,3 +64,16 @@ proof fn window_is_a_suffix(times: [Size], oldest: Int, at: Int, policy: Policy)
   require every i in 0..=at { (times[at] - times[i] < policy.window) == (i >= oldest) }
   claim count_in_window(times, at, policy) == at - oldest + 1
 }
+
+// A service can't be over the limit without having been declared.
+pub proof fn healthy_until_declared(verdicts: [Verdict], times: [Size], policy: Policy, end: Int) {
+  require 0 <= end <= verdicts.size
+  require every at, verdict in verdicts { is_right(verdict, times, at, policy) }
+  require every at in 0..end { verdicts[at].status is not :declared }
+  claim every at in 0..end { not is_over_limit(times, at, policy) }
+
+  if end > 0 {
+    healthy_until_declared(verdicts, times, policy, end - 1)
+    prove is_right(verdicts[end - 1], times, end - 1, policy)
+  }
+}

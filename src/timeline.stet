@@ -13,7 +13,12 @@ pub data Restart {
   skipped: Size,  // how many of the following crashes fell while the service was down
 }
 
-pub fn Restart.time(self) -> Size { @crashed_at + @delay }
+pub fn Restart.time(self) -> Size {
+  // The claims below call this too, so without this line a slip here would change them to match.
+  claim result == @crashed_at + @delay
+
+  @crashed_at + @delay
+}
 
 // There's one verdict for each restart.
 pub data Timeline { restarts: List<Restart>, verdicts: List<Verdict> }
@@ -34,8 +39,33 @@ pub fn replay(policy: Policy, crashes: [Millis], seed: Int) -> Timeline uses not
     result.restarts[at - 1].time() <= result.restarts[at].crashed_at
   }
 
+  // The restarts and the skipped crashes add up to the crashes that were given.
+  claim result.restarts.size + total_skipped(result.restarts) == crashes.size
+
+  // The service is never said to be down for longer than from its first crash to its last restart.
+  claim if result.restarts.last() is some(last) {
+    total_delay(result.restarts) <= last.time() - crashes[0]
+  }
+
+  // The summary names the first restart that's over the burst limit, and "never" means that none
+  // is.
+  claim is_first_over_limit(
+    result.first_declared(),
+    result.restarts.map(restart => restart.time()),
+    policy,
+  )
+
+  claim never panics except ["deep recursion"]  // The library of big numbers recurses.
+  claim terminates
+
   restarts = schedule_restarts(policy, crashes, seed)
   verdicts = crash_loop.judge(restarts.map(restart => restart.time()), policy)
+  proof crash_loop.healthy_until_declared(
+    verdicts,
+    restarts.map(restart => restart.time()),
+    policy,
+    verdicts.find_where(verdict => verdict.status is :declared) else verdicts.size,
+  )
   Timeline { restarts, verdicts }
 }
 
@@ -45,6 +75,8 @@ fn schedule_restarts(policy: Policy, crashes: [Millis], seed: Int) -> List<Resta
   claim follows_history(result, crashes)
   claim next_crash(result, result.size) == crashes.size
   claim every at in 1..result.size { result[at - 1].time() <= result[at].crashed_at }
+  claim result.size + total_skipped(result) == crashes.size
+  claim if result.last() is some(last) { total_delay(result) <= last.time() - crashes[0] }
 
   backoffs = backoff.delays(policy, crashes.size)
   var rng = random.new(seed), restarts = List<Restart>(), next = 0
@@ -54,6 +86,8 @@ fn schedule_restarts(policy: Policy, crashes: [Millis], seed: Int) -> List<Resta
     invariant next == next_crash(restarts, restarts.size)
     invariant every at in 1..restarts.size { restarts[at - 1].time() <= restarts[at].crashed_at }
     invariant if restarts.last() is some(last) { last.failures < next }
+    invariant restarts.size + total_skipped(restarts) == next
+    invariant if restarts.last() is some(last) { total_delay(restarts) <= last.time() - crashes[0] }
 
     crashed_at = crashes[next]
     failures = if restarts.last() is some(last) {
@@ -117,12 +151,35 @@ pub spec fn next_crash(restarts: [Restart], count: Int) -> Int {
   previous.crash_number + 1 + previous.skipped
 }
 
+pub spec fn is_first_over_limit(time: Size?, times: [Size], policy: Policy) -> Bool {
+  some(declared) = time
+    else return every at in 0..times.size { not crash_loop.is_over_limit(times, at, policy) }
+
+  any at in 0..times.size {
+    times[at] == declared
+      and crash_loop.is_over_limit(times, at, policy)
+      and every before in 0..at { not crash_loop.is_over_limit(times, before, policy) }
+  }
+}
+
+pub spec fn total_delay(restarts: [Restart]) -> Int { restarts.sum(restart => restart.delay) }
+
+pub spec fn total_skipped(restarts: [Restart]) -> Int { restarts.sum(restart => restart.skipped) }
+
 // Returns the time of the restart at which the service was first declared crash-looping.
 pub fn Timeline.first_declared(self) -> Size? {
   at = try @verdicts.find_where(verdict => verdict.status is :declared)
   @restarts[at].time()
 }
 
-pub fn Timeline.downtime(self) -> Int { @restarts.sum(restart => Int(restart.delay)) }
+pub fn Timeline.downtime(self) -> Int {
+  claim result == total_delay(@restarts)
 
-pub fn Timeline.skipped(self) -> Int { @restarts.sum(restart => Int(restart.skipped)) }
+  @restarts.sum(restart => Int(restart.delay))
+}
+
+pub fn Timeline.skipped(self) -> Int {
+  claim result == total_skipped(@restarts)
+
+  @restarts.sum(restart => Int(restart.skipped))
+}
