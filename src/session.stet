@@ -14,6 +14,9 @@ pub type Session {
   pub seed: Int,
   last_source: Source?,
 }
+  // Once there's a policy, there's always one to compare.
+  claim every name in @picked { @policies.has(name) }
+  claim @picked.is_empty() == @policies.is_empty()
 
 pub fn Session.new() -> Session {
   Session { policies: Map(), picked: Set(), seed: 1, last_source: none }
@@ -21,6 +24,16 @@ pub fn Session.new() -> Session {
 
 // A new policy joins the comparison.
 pub fn Session.define(edit self, name: Str, policy: Policy) {
+  claim @policies.get(name) == policy
+  claim @picked.has(name) == ((old @picked).has(name) or not (old @policies).has(name))
+  claim every other: Text {
+    other == name
+      or (@policies.get(other) == (old @policies).get(other)
+        and @picked.has(other) == (old @picked).has(other))
+  }
+
+  claim @seed == old @seed and identical(@last_source, old @last_source)
+
   if not @policies.has(name) { _ = @picked.add(name) }
   @policies[name] = policy
 }
@@ -33,6 +46,13 @@ pub fn Session.require_policy(self) {
 
 pub fn Session.pick(edit self, names: [Text]) {
   claim if fails { identical(self, old self) }
+  claim succeeds == (not names.is_empty() and names.all(name => @policies.has(name)))
+  claim if succeeds {
+    every name: Text { @picked.has(name) == names.has(name) }
+  }
+
+  claim identical(@policies, old @policies)
+  claim @seed == old @seed and identical(@last_source, old @last_source)
 
   if names.is_empty() { refuse("pick at least one policy") }
   for name in names {
@@ -44,6 +64,12 @@ pub fn Session.pick(edit self, names: [Text]) {
 
 // Returns the picked policies, in the order in which they were defined.
 pub fn Session.compared(self) -> List<NamedPolicy> {
+  claim every named in result {
+    @picked.has(named.name) and @policies.get(named.name) == named.policy
+  }
+
+  claim every name in @picked { result.any(named => named.name == name) }
+
   @policies.filter_map((name, policy) => if @picked.has(name) {
     NamedPolicy { name, policy }
   } else {
@@ -54,6 +80,16 @@ pub fn Session.compared(self) -> List<NamedPolicy> {
 // Returns the report for a list of times or a pattern, or with no words for the last one again.
 pub fn Session.replay(edit self, words: [Text]) -> Text uses nothing {
   claim if fails { identical(self, old self) }
+  claim identical(@policies, old @policies)
+    and identical(@picked, old @picked)
+    and @seed == old @seed
+
+  // Nothing that was run before can change a report, except by giving the crashes to replay again.
+  claim if succeeds {
+    @last_source is some(source)
+      and source == (read_source(words) else old @last_source)
+      and result == report_on(source, (old self).compared(), @seed)
+  }
 
   policies = @compared()
   if policies.is_empty() {
@@ -63,19 +99,22 @@ pub fn Session.replay(edit self, words: [Text]) -> Text uses nothing {
   source = read_source(words)
     else @last_source
     else refuse("give crash times or a pattern, as in: replay 0s 5s 20s, or: replay steady")
-  text = match source {
-    :recorded(crashes) => {
-      heading = "{crashes.crashes.size.with_noun("crash", "crashes")}, seed {@seed}"
-      "{heading}\n\n{report.render(policies, crashes, @seed)}"
-    }
-    :generated(pattern) => {
-      heading = "{pattern.describe()}, seed {@seed}"
-      "{heading}\n\n{report.render(policies, pattern.generate(@seed), @seed)}"
-    }
-  }
-
+  text = report_on(source, policies, @seed)
   @last_source = source
   text
+}
+
+fn report_on(source: Source, policies: [NamedPolicy], seed: Int) -> Text uses nothing {
+  match source {
+    :recorded(crashes) => {
+      heading = "{crashes.crashes.size.with_noun("crash", "crashes")}, seed {seed}"
+      "{heading}\n\n{report.render(policies, crashes, seed)}"
+    }
+    :generated(pattern) => {
+      heading = "{pattern.describe()}, seed {seed}"
+      "{heading}\n\n{report.render(policies, pattern.generate(seed), seed)}"
+    }
+  }
 }
 
 fn read_source(words: [Text]) -> Source? {

@@ -40,3 +40,25 @@ test "replaying again gives what a new session gives for the same seed" (first: 
   fresh.seed = second
   expect used.replay([]) == fresh.replay(["random", "count=5"])
 }
+
+test "the seed reaches both the jitter and a random pattern" (seed: Int) {
+  var session = with_policies(["a"])
+  session.seed = seed
+  policies = session.compared()
+  drawn = Pattern { shape: :random, count: 3 }.generate(seed)
+  expect session.replay(["random", "count=3"])
+    == "random count=3 gap=10s, seed {seed}\n\n{report.render(policies, drawn, seed)}"
+  expect session.replay(["1m"])
+    == "1 crash, seed {seed}\n\n{report.render(policies, History { crashes: [60_000] }, seed)}"
+}
+
+test "replaying again takes the last crashes that were accepted, and the policies as they are now" {
+  var used = with_policies(["a", "b"]), fresh = with_policies(["b"])
+  _ = used.replay(["steady"])
+  _ = used.replay(["0s", "9s"])
+  expect used.replay(["steady", "gap=1000y"]) fails Refusal { .. }
+  used.pick(["b"])
+  used.define("b", defaults)
+  fresh.define("b", defaults)
+  expect used.replay([]) == fresh.replay(["0s", "9s"])
+}
