@@ -11,17 +11,25 @@ import ./values { format_millis }
 const year_10000 = Moment.from_seconds(253_402_300_800)
 
 pub fn render(policies: [NamedPolicy], history: History, seed: Int) -> Text uses nothing {
+  // Each policy is shown with its own timeline, whichever others it's compared with.
+  claim result.ends_with(policies.flat_map(named => {
+    replayed = timeline.replay(named.policy, history.crashes, seed)
+    title(named).bytes + timeline_table(replayed, history.origin).bytes
+  }))
+
   var summary: List<List<Text>> = [["policy", "restarts", "skipped", "downtime", "crash-looping"]]
   var timelines = ""
   for named in policies {
     replayed = timeline.replay(named.policy, history.crashes, seed)
     summary.push(summary_row(named.name, replayed, history.origin))
-    timelines.add("\n{named.name}: {policy_text.describe(named.policy)}\n")
+    timelines.add(title(named))
     timelines.add(timeline_table(replayed, history.origin))
   }
 
   unicode.format_table(summary, [:left, :right, :right, :right]) + timelines
 }
+
+fn title(named: NamedPolicy) -> Text { "\n{named.name}: {policy_text.describe(named.policy)}\n" }
 
 fn summary_row(name: Str, replayed: Timeline, origin: Moment?) -> List<Text> {
   declared = replayed.first_declared().map(ms => "declared at {format_time(ms, origin)}")
@@ -35,6 +43,26 @@ fn summary_row(name: Str, replayed: Timeline, origin: Moment?) -> List<Text> {
 }
 
 fn timeline_table(replayed: Timeline, origin: Moment?) -> Text {
+  unicode.format_table(timeline_rows(replayed, origin), List.filled(7, Align.right))
+}
+
+// Whether the row has this text in the column with this heading.
+spec fn shows(rows: [List<Text>], row: Int, heading: Str, text: Str) -> Bool {
+  0 < row < rows.size
+    and any column, name in rows[0] { name == heading and rows[row].get(column) == text }
+}
+
+fn timeline_rows(replayed: Timeline, origin: Moment?) -> List<List<Text>> {
+  claim result.size == 1 + replayed.restarts.size
+  claim every at, restart in replayed.restarts {
+    shows(result, at + 1, "crash at", format_time(restart.crashed_at, origin))
+      and shows(result, at + 1, "n", "{restart.failures}")
+      and shows(result, at + 1, "backoff", format_millis(restart.backoff))
+      and shows(result, at + 1, "delay", format_millis(restart.delay))
+      and shows(result, at + 1, "restart at", format_time(restart.time(), origin))
+      and shows(result, at + 1, "in window", "{replayed.verdicts[at].in_window}")
+  }
+
   var rows: List<List<Text>> = [
     ["#", "crash at", "n", "backoff", "delay", "restart at", "in window"],
   ]
@@ -52,7 +80,7 @@ fn timeline_table(replayed: Timeline, origin: Moment?) -> Text {
     ])
   }
 
-  unicode.format_table(rows, List.filled(7, Align.right))
+  rows
 }
 
 fn remarks(status: Status, skipped: Size) -> Text {
