@@ -10,15 +10,35 @@ pub data History { crashes: List<Millis>, origin: Moment? = none } where crashes
 pub fn read_list(words: [Text]) -> History {
   claim if succeeds { result.crashes.size == words.size }
 
+  // No crash is lost, repeated or moved.
+  claim if succeeds and result.origin is none {
+    is_permutation(result.crashes, words.map(word => values.read_millis("crash time", word)))
+  }
+
+  claim if succeeds and result.origin is some(origin) {
+    is_permutation(result.crashes, offsets(words, origin.ms()))
+  }
+
   if words.any(word => word.has(':')) { return read_timestamps(words) }
   var crashes = List<Millis>()
   for word in words { crashes.push(values.read_millis("crash time", word)) }
   History { crashes: crashes.sorted() }
 }
 
+// How many milliseconds after `start` each of the timestamps is.
+pub spec fn offsets(words: [Text], start: Int) -> [Int] {
+  words.map(word => (time.parse(word)?.ms() else 0) - start)
+}
+
 fn read_timestamps(words: [Text]) -> History {
+  claim if succeeds {
+    result.origin is some(origin) and is_permutation(result.crashes, offsets(words, origin.ms()))
+  }
+
   var times = List<Int>()
-  for word in words {
+  for at, word in words {
+    invariant times == offsets(words[..at], 0)
+
     moment = time.parse(word)
       else refuse("crash time: '{word}' isn't a timestamp such as 2026-03-01T09:30:00Z")
     times.push(moment.ms())
@@ -26,9 +46,13 @@ fn read_timestamps(words: [Text]) -> History {
 
   first = times.min() else panic("one of the words looked like a timestamp")
   var crashes = List<Millis>()
-  for ms in times {
+  for at, ms in times {
+    invariant crashes.size == at
+    invariant every i in 0..at { crashes[i] == times[i] - first }
+
     crashes.push(Millis.of(ms - first) else refuse("the crashes span more than 1000 years"))
   }
 
+  prove crashes == offsets(words, first)
   History { crashes: crashes.sorted(), origin: Moment.from_ms(first) }
 }

@@ -1,4 +1,4 @@
-import ./values { Refusal }
+import ./values { Refusal, format_millis }
 
 test "times are sorted, and repeats are kept" {
   expect read_list(["1m", "0", "1.5s", "1500"]) == History { crashes: [0, 1500, 1500, 60_000] }
@@ -19,4 +19,19 @@ test "a bad time, a mixed list and a huge span are refused" {
   expect read_list(["0001-01-01T00:00:00Z", "9999-01-01T00:00:00Z"]) fails Refusal {
     message: "the crashes span more than 1000 years",
   }
+}
+
+test "any list of times is accepted, and read back in order" (times: List<Millis>) {
+  expect read_list(times.map(ms => format_millis(ms))) == History { crashes: times.sorted() }
+}
+
+test "any list of timestamps is accepted, and read back in order" (
+  one: Millis,
+  others: List<Millis>,
+) {
+  times = others + [one]
+  history = read_list(times.map(ms => time.format_ms(Moment.from_ms(ms))))
+  expect history.crashes[0] == 0
+  expect history.crashes.map(ms => history.origin.map(start => start.ms() + ms))
+    == times.sorted().map(ms => some(Int(ms)))
 }
