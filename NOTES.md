@@ -30,7 +30,8 @@
 - A service stays crash-looping until a restart is back within the limit. It can then be declared again.
 - Jitter is applied after the cap, so a jittered delay can be above the cap.
 - A base above the cap is allowed, and every delay is then the cap.
-- A time is a whole number of milliseconds, up to 1000 years, and a window is at least 1ms.
+- A time is a whole number of milliseconds, up to 1000 years, and a window is at least 1ms. One with a
+  fraction of a millisecond is refused, though digits past the nanosecond aren't read.
 - A multiplier is at least 1 and a jitter fraction is from 0 to 1, each with up to three decimal places.
 - A generated pattern starts at time zero, and has at most 1,000,000 crashes, since its report is held
   in memory.

@@ -17,7 +17,10 @@ pub fn read_millis(label: Str, text: Str) -> Millis {
 
 fn whole_ms(text: Str) -> Int? {
   duration = try time.parse_duration(text)
-  if duration.micros() % 1000 == 0 { duration.ms() } else { none }
+
+  // Parsing rounds down to a microsecond, so a finer part, as in 500ns, only shows when negated.
+  negated = time.parse_duration("-{text.trim_prefix("+").replace(" ", "")}") else duration
+  if duration.micros() % 1000 == 0 and negated.micros() % 1000 == 0 { duration.ms() } else { none }
 }
 
 // Writes a length of time so that `read_millis` reads it back, leaving out units that are zero.

@@ -11,6 +11,17 @@ test "a time that's malformed, fractional or out of range is refused" {
   expect read_millis("cap", text) fails Refusal { .. }
 }
 
+test "a part of a microsecond is refused, and not rounded away" {
+  text = each("500ns", "1.0005ms", "+1.0005ms", "1.0000009s", "1d0.0001ms", "1 s 1 ns")
+  expect read_millis("cap", text) fails Refusal { .. }
+}
+
+test "whole milliseconds are accepted however they're written" {
+  expect ["2000000ns", "1.0005m", "+1s", "-0s", "5min 30s", "PT5M"].map(
+    text => read_millis("cap", text)
+  ) == [2, 60_030, 1000, 0, 330_000, 300_000]
+}
+
 test "lengths of time are written briefly" {
   expect [0, 7, 1000, 1050, 60_000, 60_005, 90_061_001].map(ms => format_millis(ms))
     == ["0s", "7ms", "1s", "1.05s", "1m", "1m0.005s", "1d1h1m1.001s"]
