@@ -109,6 +109,8 @@ table Mistake | line: Str           | message: Str {
   seed        | "seed x"            | "seed: can't read 'x' as a whole number"
   seeds       | "seed 1 2"          | "seed takes one number"
   no_policy   | "replay 1s"         | "there's no policy yet, so define one with: policy NAME"
+  no_pick     | "pick"              | "there's no policy yet, so define one with: policy NAME"
+  bare_policy | "policy"            | "give the policy a name, as in: policy fast"
 }
 
 test "a script stops at its first mistake" with scenarios {
@@ -134,9 +136,16 @@ test "bytes that aren't text never reach the terminal" with scenarios {
 test "empty input, help and a wrong argument" with scenarios {
   with_tool(() => {
     expect run_script("") == CommandResult {}
+    expect run_script("policies") == CommandResult { stdout: "no policies yet\n" }
     expect run_script("help").stdout.contains("replay bursts")
     expect run_command("--help").stdout.contains("usage")
     expect run_command("extra").exit_code == 2
+  })
+}
+
+test "any whole number can be the seed" (seed: Int) with scenarios {
+  with_tool(() => {
+    expect run_script("seed {seed}\nseed") == CommandResult { stdout: "seed {seed}\nseed {seed}\n" }
   })
 }
 
@@ -204,6 +213,33 @@ test "a mistake or a canceled command leaves the shell as it was" with scenarios
   })
 }
 
+test "backing out of the last question defines no policy" with scenarios {
+  key = each(ctrl_c, ctrl_d)
+  with_tool(() => {
+    app = start_shell()
+    press(app, "policy web\r\r\r\r\r\r", "Window length [5m]:")
+    press(app, key, "canceled")
+    press(app, "policies\r", "no policies yet")
+  })
+}
+
+test "Enter keeps each setting of a policy that's being changed" with scenarios {
+  settings = "base=3s multiplier=1.25 cap=2h jitter=0.125 burst=9"
+  with_tool(() => {
+    app = start_shell()
+    press(app, "policy web {settings} window=1h\rpolicy web\r\r\r\r\r\r", "Window length [1h]:")
+    press(app, "2h\r", "web: {settings} window=2h")
+  })
+}
+
+test "a mistake in a paste keeps the commands before it, and drops the rest" with scenarios {
+  with_tool(() => {
+    app = start_shell()
+    press(app, "\u{1b}[200~seed 7\npolicy a cap=soon\nseed 8\n\u{1b}[201~\r", "cap: 'soon' isn't")
+    press(app, "policy b cap=1\rreplay 0s\r", "1 crash, seed 7")
+  })
+}
+
 test "a paste can hold several commands and a column of times" with scenarios {
   with_tool(() => {
     paste = "policy a base=1s  # mine\nreplay\n0s\n5s  # the outage\n9s\n"
@@ -225,6 +261,18 @@ test "the menu picks several policies" with scenarios {
     app = start_shell()
     press(app, "policy a cap=1\rpolicy b cap=2\rpolicy c cap=3\rpick\r", "Policies to compare")
     press(app, "{down} \r", "comparing a, c")
+  })
+}
+
+test "the menu starts from the policies that are picked" with scenarios {
+  with_tool(() => {
+    app = start_shell()
+    press(
+      app,
+      "policy a cap=1\rpolicy b cap=2\rpolicy c cap=3\rpick c\rpick\r",
+      "Policies to compare",
+    )
+    press(app, " \r", "comparing a, c")
   })
 }
 
@@ -316,6 +364,16 @@ test "a report is paged as soon as it would push the prompt off the terminal" wi
       "seed 5\nbackoff>",
     )
     expect Exec.calls.size == if is_paged { 1 } else { 0 }
+  })
+}
+
+test "a short report is paged if its lines wrap on a narrow terminal" with scenarios {
+  with_tool(() => {
+    Exec.register("sh", Script { steps: [:read_to_end] })
+    app = start_shell()
+    app.resize(30, 24)
+    app.type_text("policy a base=1 cap=1\rreplay steady count=10 gap=1h\r")
+    expect becomes_true(1s, () => Exec.calls.size == 1)
   })
 }
 

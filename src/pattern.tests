@@ -56,6 +56,10 @@ test "the defaults are the ones that README.md gives" {
   ]
 }
 
+test "a pattern can have just one crash" {
+  expect read_pattern(each(Shape.all), ["count=1"]).generate(1).crashes == [0]
+}
+
 test "a burst has at least one crash" {
   expect read_pattern(:bursts, ["size=0"]) fails Refusal { .. }
   expect read_pattern(:bursts, ["count=3", "size=1", "pause=7"]).generate(1).crashes == [0, 7, 14]

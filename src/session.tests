@@ -17,6 +17,13 @@ test "a new policy is picked, and a changed one stays as it was" {
   expect session.compared_names() == ["a", "c", "d"]
 }
 
+test "policies are compared in the order in which they were first defined" {
+  var session = with_policies(["c", "a", "b"])
+  session.define("c", defaults)
+  session.pick(["a", "b", "c"])
+  expect session.compared_names() == ["c", "a", "b"]
+}
+
 test "picking needs names that exist" {
   var session = with_policies(["a"])
   expect session.pick(["a", "z"]) fails Refusal { message: "there's no policy named 'z'" }

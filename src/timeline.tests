@@ -33,6 +33,20 @@ test "the seed decides the jitter" {
   expect replay(jittery, crashes, 7) != replay(jittery, crashes, 8)
 }
 
+// The delay has a billion possible values, so these seeds only share one if a bit is ignored.
+test "every bit of the seed counts" {
+  wide = Policy { ..doubling, base: 500_000_000, cap: 500_000_000, jitter: 1 }
+  seeds = List.filled_by(63, bit => 1 << bit) + [0, Int.min_value()]
+  expect Set.of(seeds.map(seed => replay(wide, [0], seed).downtime())).size == seeds.size
+}
+
+test "each restart draws its own jitter" {
+  level = Policy { ..doubling, base: 10, multiplier: 1, jitter: 0.2 }
+  delays = replay(level, List.filled_by(200, at => Millis(at * 20)), 1).restarts
+    .map(restart => Int(restart.delay))
+  expect Set.of(delays).keys().sorted() == [8, 9, 10, 11, 12]
+}
+
 type Tiny = Int where 0 <= it <= 12
 
 // The model lives through every millisecond, as a supervisor would.

@@ -20,3 +20,9 @@ code=0
 echo 'policy a cap=soon' | "$PROGRAM" 2> err || code=$?
 test "$code" = 1
 grep -q 'line 1: cap' err
+
+# Input that can't be read is never taken for an empty script.
+code=0
+"$PROGRAM" < . 2> err || code=$?
+test "$code" = 2
+grep -q 'standard input' err
