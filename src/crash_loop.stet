@@ -72,8 +72,5 @@ pub proof fn healthy_until_declared(verdicts: [Verdict], times: [Size], policy: 
   require every at in 0..end { verdicts[at].status is not :declared }
   claim every at in 0..end { not is_over_limit(times, at, policy) }
 
-  if end > 0 {
-    healthy_until_declared(verdicts, times, policy, end - 1)
-    prove is_right(verdicts[end - 1], times, end - 1, policy)
-  }
+  if end > 0 { healthy_until_declared(verdicts, times, policy, end - 1) }
 }

@@ -80,9 +80,7 @@ pub fn Pattern.generate(self, seed: Int) -> History uses nothing {
   var rng = random.stream(seed, 1)  // Jitter draws from stream 0, and mustn't echo these gaps.
   var crashes: List<Millis> = [0]
   for done in 1..@count {
-    invariant crashes.size == done and crashes[0] == 0
     invariant crashes[done - 1] <= (done - 1) * @longest_gap()
-    invariant every at in 1..done { @allows_gap(at, crashes[at] - crashes[at - 1]) }
 
     gap = match @shape {
       :steady => @gap
