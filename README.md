@@ -67,14 +67,43 @@ For every policy, seed and sorted list of crash times, in the timeline that's co
 - A restart is marked crash-looping if and only if the count in its trailing window is over the burst
   limit, and is the declaring one if and only if the restart before it wasn't over.
 - Each crash either causes one restart or fell while the service was down, and no two downtimes overlap.
+- The restarts and the skipped crashes add up to the crashes given. The downtime is the sum of the
+  delays, and never more than the time from the first crash to the last restart.
+- The time that's declared is that of the first restart over the limit, and there's none only if no
+  restart is over.
+- Computing it ends, and nothing in it overflows. The proof leaves out running out of memory or stack.
 
-It's also proved that a command that's refused or canceled leaves the policies, the picks, the seed and
-the last crashes as they were. The compiler checks that a replay reads no clock, outside randomness or
-other input.
+For the crashes that go in:
+- A list that's accepted is sorted with no crash lost, repeated or moved. Reading each time is only tested.
+- A pattern has `count` crashes from time zero, and each gap is one that its shape allows. It's never
+  refused if it would fit in 1000 years with every gap at its longest.
+
+For the report:
+- Each policy that's compared gets the table of its own timeline, whichever others are compared.
+- That table's rows are one for each restart, with its crash time, n, backoff, delay, restart time and
+  count under the right headings. Writing a value as text and lining up the rows are only tested.
+- A report depends only on the picked policies, the crashes or pattern, and the seed. The compiler also
+  checks that it reads no clock, outside randomness or other input.
+
+For the session:
+- Defining a policy changes no other, and picks it if it's new. Picking takes exactly the names given,
+  and is refused only if there are none or one is unknown. Exactly the picked policies are compared.
+- A command that's refused or canceled leaves the policies, the picks, the seed and the last crashes as
+  they were.
+
+## What's checked at run time
+
+The proofs cover calls that return. Outside the computing of a timeline, an overflow or a value out of
+its range would stop the program, and the tests try the largest values.
 
 ## What's only tested
 
-Reading what you type, the generated patterns, the summary and the printed tables, the prompts, the
-menu and the pager. So is that a seed repeats its timeline whatever it's compared with, and that jitter
-uses its whole range. The proofs cover calls that return: arithmetic that would overflow is checked at
-run time, and the tests try the largest values.
+- Reading what you type and passing it to the session, the prompts and the menu.
+- That the seed reaches the jitter and the random gaps, that each uses its whole range, and that one
+  doesn't echo the other.
+- The text of the report: its first line, the summary, the row numbers and the remarks such as
+  CRASH-LOOPING. Generated reports are read back and compared with their timelines, and the example
+  above is compared in full.
+- When the pager opens, that it's given the whole report, and what happens when it fails or you leave it.
+
+`stet prove` checks the proofs, and `stet test --scripts` runs the tests. One script needs Python 3.11.
