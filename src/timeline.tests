@@ -40,6 +40,13 @@ test "every bit of the seed counts" {
   expect Set.of(seeds.map(seed => replay(wide, [0], seed).downtime())).size == seeds.size
 }
 
+// A random pattern relies on this, to keep its own stream apart.
+test "jitter draws from stream 0 of the seed as it was given" (seed: Int) {
+  wide = Policy { ..doubling, base: 500_000_000, cap: 500_000_000, jitter: 1 }
+  var rng = random.stream(seed, 0)
+  expect replay(wide, [0], seed).downtime() == rng.between(0, 1_000_000_000)
+}
+
 test "each restart draws its own jitter" {
   level = Policy { ..doubling, base: 10, multiplier: 1, jitter: 0.2 }
   delays = replay(level, List.filled_by(200, at => Millis(at * 20)), 1).restarts
