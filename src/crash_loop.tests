@@ -23,8 +23,14 @@ test "a service that recovers can be declared again" {
     == [:healthy, :healthy, :declared, :healthy, :healthy, :declared]
 }
 
+// The count falls back to two at 1000, and the restart at 1400 takes it to three again.
+test "a service is declared again if the count fell within the limit between two restarts" {
+  expect statuses([0, 500, 900, 1400]) == [:healthy, :healthy, :declared, :declared]
+}
+
 test "a limit of zero allows no restart" {
-  expect statuses([0, 5000], Policy { ..two_a_second, burst: 0 }) == [:declared, :still_looping]
+  expect statuses([0, 999, 5000], Policy { ..two_a_second, burst: 0 })
+    == [:declared, :still_looping, :declared]
 }
 
 test "the window slides" {
