@@ -29,6 +29,11 @@ pub fn judge(times: [Size], policy: Policy) -> List<Verdict> {
     if at < policy.burst { verdict.status is :healthy }
   }
 
+  // A service that has gone a whole window without a restart is never said to be still looping.
+  claim every at in 1..times.size {
+    if times[at] - times[at - 1] >= policy.window { result[at].status is not :still_looping }
+  }
+
   var verdicts = List<Verdict>(), oldest = 0, was_looping = false
   for at, time in times {
     invariant every gone in 0..oldest { times[at - 1] - times[gone] >= policy.window }
@@ -53,10 +58,10 @@ table next_status(was_looping: Bool, is_looping: Bool) -> Status {
 }
 
 pub spec fn is_right(verdict: Verdict, times: [Size], at: Int, policy: Policy) -> Bool {
-  is_over = is_over_limit(times, at, policy)
-  verdict.in_window == count_in_window(times, at, policy)
-    and (verdict.status is :healthy) == not is_over
-    and (verdict.status is :declared) == (is_over and not is_over_limit(times, at - 1, policy))
+  count = count_in_window(times, at, policy)
+  verdict.in_window == count
+    and (verdict.status is :healthy) == not is_over_limit(times, at, policy)
+    and (verdict.status is :declared) == (count - 1 <= policy.burst < count)
 }
 
 proof fn window_is_a_suffix(times: [Size], oldest: Int, at: Int, policy: Policy) {

@@ -2,6 +2,15 @@ const doubling = Policy { base: 100, multiplier: 2, cap: 1000, jitter: 0, burst:
 
 fn Timeline.times(self) -> List<Size> { @restarts.map(restart => restart.time()) }
 
+fn Timeline.declared_times(self) -> List<Size> {
+  var times = List<Size>()
+  for at, verdict in @verdicts {
+    if verdict.status is :declared { times.push(@restarts[at].time()) }
+  }
+
+  times
+}
+
 test "each restart waits longer, and the one over the limit is declared" {
   timeline = replay(doubling, [0, 1000, 2000, 3000], 1)
   expect timeline.times() == [100, 1200, 2400, 3800]
@@ -68,15 +77,16 @@ test "agrees with a supervisor that ticks" (
   for gap in gaps { crashes.push((crashes.last() else 0) + gap) }
   window = 1 + extra_window
 
-  var times = List<Int>(), declared: Int? = none, downtime = 0, wait = 0, uptime = 0, failures = 0
+  var times = List<Int>(), declared = List<Int>(), downtime = 0, wait = 0, uptime = 0, failures = 0
   for now in 0..=(crashes.last() else 0) + cap {
     var pending = crashes.count(crash => crash == now)
     while wait == 0 and pending > 0 {
       if uptime >= window { failures = 0 }
       wait = min(cap, base * 2.pow(min(failures, 10)))  // Ten doublings pass any cap here.
+      was_within = times.count(time => time > now + wait - window) <= burst
       times.push(now + wait)
-      if declared is none and times.count(time => time > now + wait - window) > burst {
-        declared = now + wait
+      if was_within and times.count(time => time > now + wait - window) > burst {
+        declared.push(now + wait)
       }
 
       failures += 1
@@ -94,6 +104,7 @@ test "agrees with a supervisor that ticks" (
 
   timeline = replay(Policy { base, multiplier: 2, cap, jitter: 0, burst, window }, crashes, 1)
   expect timeline.times() == times
-  expect timeline.first_declared() == declared
+  expect timeline.declared_times() == declared
+  expect timeline.first_declared() == declared.first()
   expect timeline.downtime() == downtime
 }
