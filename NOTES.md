@@ -27,7 +27,8 @@
 ## Other rules
 - A restart that's exactly one window old has left the window.
 - A crash at the very millisecond of a restart finds the service up, and so counts.
-- A service stays crash-looping until a restart is back within the limit. It can then be declared again.
+- A service is declared anew by each restart that takes the count over the limit, even if the count only
+  fell back since the restart before. It's "still looping" if it would be over without this restart.
 - Jitter is applied after the cap, so a jittered delay can be above the cap.
 - A base above the cap is allowed, and every delay is then the cap.
 - A time is a whole number of milliseconds, up to 1000 years, and a window is at least 1ms. One with a

@@ -65,7 +65,7 @@ For every policy, seed and sorted list of crash times, in the timeline that's co
   that's less. It never shrinks as n grows.
 - Jitter keeps a delay within its fraction, and never below zero.
 - A restart is marked crash-looping if and only if the count in its trailing window is over the burst
-  limit, and is the declaring one if and only if the restart before it wasn't over.
+  limit, and is a declaring one if and only if that count would be within the limit without it.
 - Each crash either causes one restart or fell while the service was down, and no two downtimes overlap.
 - The restarts and the skipped crashes add up to the crashes given. The downtime is the sum of the
   delays, and never more than the time from the first crash to the last restart.

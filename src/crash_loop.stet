@@ -1,8 +1,8 @@
 // Decides which restarts find the service crash-looping.
-import ./policy { Policy }
+import ./policy { BurstLimit, Policy }
 
-// `declared` is the restart that goes over the burst limit. The service is then `still_looping`
-// until a restart is back within the limit.
+// `declared` is a restart that takes the count in its window over the burst limit. If the count is
+// over the limit even without it, the service is `still_looping`.
 pub type Status = healthy | declared | still_looping
 
 // `in_window` counts the restarts in the trailing window, including this one.
@@ -29,32 +29,31 @@ pub fn judge(times: [Size], policy: Policy) -> List<Verdict> {
     if at < policy.burst { verdict.status is :healthy }
   }
 
+  // The count can't jump past the limit, so no declaration is missed.
+  claim every at in 1..times.size { result[at].in_window <= result[at - 1].in_window + 1 }
+
   // A service that has gone a whole window without a restart is never said to be still looping.
   claim every at in 1..times.size {
     if times[at] - times[at - 1] >= policy.window { result[at].status is not :still_looping }
   }
 
-  var verdicts = List<Verdict>(), oldest = 0, was_looping = false
+  var verdicts = List<Verdict>(), oldest = 0
   for at, time in times {
     invariant every gone in 0..oldest { times[at - 1] - times[gone] >= policy.window }
-    invariant was_looping == is_over_limit(times, at - 1, policy)
 
     while time - times[oldest] >= policy.window { oldest += 1 }
 
     in_window = at - oldest + 1
     proof window_is_a_suffix(times, oldest, at, policy)
-    is_looping = in_window > policy.burst
-    verdicts.push(Verdict { in_window, status: next_status(was_looping, is_looping) })
-    was_looping = is_looping
+    verdicts.push(Verdict { in_window, status: status_at(in_window, policy.burst) })
   }
 
   verdicts
 }
 
-table next_status(was_looping: Bool, is_looping: Bool) -> Status {
-  _     | false => :healthy
-  false | true  => :declared
-  true  | true  => :still_looping
+fn status_at(in_window: Size, burst: BurstLimit) -> Status {
+  if in_window <= burst { return :healthy }
+  if in_window - 1 == burst { :declared } else { :still_looping }
 }
 
 pub spec fn is_right(verdict: Verdict, times: [Size], at: Int, policy: Policy) -> Bool {
@@ -74,6 +73,7 @@ proof fn window_is_a_suffix(times: [Size], oldest: Int, at: Int, policy: Policy)
 pub proof fn healthy_until_declared(verdicts: [Verdict], times: [Size], policy: Policy, end: Int) {
   require 0 <= end <= verdicts.size
   require every at, verdict in verdicts { is_right(verdict, times, at, policy) }
+  require every at in 1..verdicts.size { verdicts[at].in_window <= verdicts[at - 1].in_window + 1 }
   require every at in 0..end { verdicts[at].status is not :declared }
   claim every at in 0..end { not is_over_limit(times, at, policy) }
 
