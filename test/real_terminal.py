@@ -1,0 +1,40 @@
+# Runs the built program on a real terminal, for the scripts beside this file.
+import os
+import pty
+import signal
+import sys
+import termios
+
+PROGRAM = os.environ["PROGRAM"]
+CTRL_C = b"\x03"
+
+signal.alarm(60)  # A hang fails the test.
+
+
+class Shell:
+    def __init__(self, **variables):
+        self.pid, self.terminal = pty.fork()
+        if self.pid == 0:
+            termios.tcsetwinsize(0, (24, 80))
+            os.execve(PROGRAM, [PROGRAM], {**os.environ, **variables})
+
+        self.screen = b""
+        self.press(b"", b"backoff>")
+
+    def press(self, keys, *expected):
+        """Types the keys, and waits for each of the texts in turn."""
+        seen = len(self.screen)
+        os.write(self.terminal, keys)
+        for text in expected:
+            while text not in self.screen[seen:]:
+                try:
+                    self.screen += os.read(self.terminal, 65536)
+                except OSError:
+                    sys.exit(f"the shell ended before showing {text}: {self.screen[-200:]}")
+            seen = self.screen.index(text, seen) + len(text)
+
+    def leave(self, keys=b"quit\r"):
+        self.press(keys)
+        code = os.waitstatus_to_exitcode(os.waitpid(self.pid, 0)[1])
+        if code != 0:
+            sys.exit(f"the shell exited with {code}")
