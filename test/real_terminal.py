@@ -7,6 +7,7 @@ import termios
 
 PROGRAM = os.environ["PROGRAM"]
 CTRL_C = b"\x03"
+CTRL_D = b"\x04"
 
 signal.alarm(60)  # A hang fails the test.
 
