@@ -1,6 +1,8 @@
 // How the shell reads from its user and prints to them.
 import io
 import screen_io { Interrupted, ScreenIo }
+import sockets
+import system
 import terminal { NoTerminal }
 import unicode
 import user
@@ -17,14 +19,14 @@ pub type Dialog {
   pub readonly is_interactive: Bool,
   pub readonly lines_read: Int = 0,
   editor: prompt.Input,
-  plain_input: io.Reader,
+  script: io.Reader,
 }
 
 pub fn Dialog.new() -> Dialog {
   Dialog {
     is_interactive: Terminal.is_terminal(:input),
     editor: prompt.Input.new(command_label, []),
-    plain_input: io.stdin(),
+    script: io.stdin(),
   }
 }
 
@@ -32,10 +34,10 @@ pub fn Dialog.new() -> Dialog {
 pub fn Dialog.read_command(edit self) -> Text? {
   line = if @is_interactive {
     terminal.prompt(screen => with ScreenIo = screen { @editor.read() }) catch NoTerminal(_) {
-      @read_plain(command_label)
+      read_without_editor(command_label)
     }
   } else {
-    @read_plain(command_label)
+    @read_from_script()
   }
 
   match line {
@@ -46,11 +48,11 @@ pub fn Dialog.read_command(edit self) -> Text? {
 }
 
 // Returns the answer, or `default` if there's only Enter.
-pub fn Dialog.ask(edit self, question: Str, default: Str) -> Text {
+pub fn ask(question: Str, default: Str) -> Text {
   label = "  {question} [{default}]: "
   var editor = prompt.Input.new(label, [])
   line = terminal.prompt(screen => with ScreenIo = screen { editor.read() }) catch NoTerminal(_) {
-    @read_plain(label)
+    read_without_editor(label)
   }
 
   :text(answer) = line else fail Canceled {}
@@ -77,11 +79,27 @@ pub fn Dialog.choose(self, question: Str, choices: [Text], marked: Set<Text>) ->
   positions.map(at => choices[at])
 }
 
-// Reads a line from a script, or from a terminal that can't run the line editor.
-fn Dialog.read_plain(edit self, label: Str) -> prompt.LineResult {
-  if @is_interactive { _ = Stderr.write(label) }
-  line = @plain_input.read_line() else return :eof
+fn Dialog.read_from_script(edit self) -> prompt.LineResult {
+  line = @script.read_line() else return :eof
   @lines_read += 1
+  decode(line)
+}
+
+// Reads from a terminal that can't run the line editor, where Ctrl-C is a signal. An `io.Reader`
+// won't do here, since it would take one Ctrl-D for the end of all input.
+fn read_without_editor(label: Str) -> prompt.LineResult {
+  (typed, signal) = sockets.until_signal([:int], 5s, () => {
+    _ = Stderr.write(label)
+    io.read_stdin_line(system.no_limit) catch io.Error { reason: :canceled, .. } { none }
+  })
+
+  // Neither key starts a new line on the terminal.
+  if typed is none { _ = Stderr.write("\n") }
+  if signal is not none { return :interrupted }
+  decode(typed else return :eof)
+}
+
+fn decode(line: [u8]) -> prompt.LineResult {
   :text(line.utf8() else refuse("the line isn't UTF-8"))
 }
 

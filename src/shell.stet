@@ -38,7 +38,7 @@ pub type Next = carry_on | stop
 pub fn step(edit session: Session, edit user: Dialog) -> Next {
   input = user.read_command() else return :stop
   for words in split_commands(input) {
-    if run_command(edit session, edit user, words) is :stop { return :stop }
+    if run_command(edit session, user, words) is :stop { return :stop }
   }
 
   :carry_on
@@ -61,7 +61,7 @@ fn split_commands(input: Str) -> List<List<Text>> {
   commands
 }
 
-fn run_command(edit session: Session, edit user: Dialog, words: [Text]) -> Next {
+fn run_command(edit session: Session, user: Dialog, words: [Text]) -> Next {
   // A command that's refused or canceled changes nothing.
   claim if fails Refusal(_) or fails Canceled(_) { identical(session, old session) }
 
@@ -73,7 +73,7 @@ fn run_command(edit session: Session, edit user: Dialog, words: [Text]) -> Next 
   }
 
   match command {
-    :policy => define_policy(edit session, edit user, arguments)
+    :policy => define_policy(edit session, user, arguments)
     :policies => dialog.show(policy_table(session))
     :pick => pick(edit session, user, arguments)
     :replay => dialog.show_paged(session.replay(arguments))
@@ -85,7 +85,7 @@ fn run_command(edit session: Session, edit user: Dialog, words: [Text]) -> Next 
   :carry_on
 }
 
-fn define_policy(edit session: Session, edit user: Dialog, arguments: [Text]) {
+fn define_policy(edit session: Session, user: Dialog, arguments: [Text]) {
   name = arguments.first() else refuse("give the policy a name, as in: policy fast")
   if name.has('=') or name.chars.any(char => char.is_unsafe_to_print()) {
     refuse("'{name}' can't be a name, so begin with one, as in: policy fast base=100ms")
@@ -93,7 +93,7 @@ fn define_policy(edit session: Session, edit user: Dialog, arguments: [Text]) {
 
   current = session.policies.get(name) else policy_text.defaults
   policy = if arguments.size == 1 and user.is_interactive {
-    ask_for_settings(edit user, current)
+    ask_for_settings(current)
   } else {
     policy_text.with_settings(current, arguments[1..])
   }
@@ -103,11 +103,11 @@ fn define_policy(edit session: Session, edit user: Dialog, arguments: [Text]) {
 }
 
 // Asks each question again until its answer is valid.
-fn ask_for_settings(edit user: Dialog, current: Policy) -> Policy {
+fn ask_for_settings(current: Policy) -> Policy {
   var policy = current
   for field in Field.all {
     loop {
-      answer = user.ask(field.question, policy_text.get(current, field))
+      answer = dialog.ask(field.question, policy_text.get(current, field))
       policy_text.set(edit policy, field, answer) catch refusal {
         dialog.complain("  {refusal.message}")
         continue
