@@ -42,6 +42,8 @@
 - In pasted text, a line that doesn't begin with a command continues the one before. A mistake drops
   the rest of the paste.
 - A new policy is picked at once. Changing a policy keeps the settings that aren't given.
+- On a terminal that can't run the line editor, such as `TERM=dumb`, a line of 4,095 bytes or more is
+  refused, since the terminal may have cut it.
 - Piped commands are never prompted: `policy NAME` takes the defaults, and `pick` needs names.
 - If the pager fails, the report is printed instead.
 - Nothing is saved when the shell ends.

@@ -14,6 +14,9 @@ pub data Canceled {}
 
 const command_label = "backoff> "
 
+// With no line editor, Linux keeps this many bytes of a line, and quietly drops the rest.
+const terminal_line_bytes = 4095
+
 // If the input isn't a terminal it's a script, which is never prompted.
 pub type Dialog {
   pub readonly is_interactive: Bool,
@@ -96,7 +99,12 @@ fn read_without_editor(label: Str) -> prompt.LineResult {
   // Neither key starts a new line on the terminal.
   if typed is none { _ = Stderr.write("\n") }
   if signal is not none { return :interrupted }
-  decode(typed else return :eof)
+  line = typed else return :eof
+  if line.size >= terminal_line_bytes {
+    refuse("the terminal may have cut this line short, so pipe in a command that's this long")
+  }
+
+  decode(line)
 }
 
 fn decode(line: [u8]) -> prompt.LineResult {
