@@ -124,6 +124,13 @@ test "a script stops at its first mistake" with scenarios {
   })
 }
 
+test "a # inside a name doesn't hide the policy's settings" with scenarios {
+  with_tool(() => {
+    expect run_script("policy web#2 base=5s #slower\n").stdout
+      == "web#2: base=5s multiplier=2 cap=1m jitter=0 burst=5 window=5m\n"
+  })
+}
+
 test "bytes that aren't text never reach the terminal" with scenarios {
   with_tool(() => {
     expect run_script([0xff])
