@@ -131,6 +131,30 @@ test "a # inside a name doesn't hide the policy's settings" with scenarios {
   })
 }
 
+test "whatever is in a name, the policy is defined as typed, or else refused" with scenarios {
+  char = Char(u8(each(0x20..0x7f)))
+  with_tool(() => {
+    result = run_script("policy a{char}b base=5s\n")
+    if char is ' ' | ',' | '=' {
+      expect result.exit_code == 1 and result.stdout == ""
+    } else {
+      expect result.stdout == "a{char}b: base=5s multiplier=2 cap=1m jitter=0 burst=5 window=5m\n"
+    }
+  })
+}
+
+test "whatever is between two crash times, both are replayed, or else refused" with scenarios {
+  char = Char(u8(each(0x20..0x7f)))
+  with_tool(() => {
+    result = run_script("policy a\nreplay 1s{char}5m 9m\n")
+    if char is ' ' | ',' {
+      expect result.stdout.contains("\n3 crashes,")
+    } else {
+      expect result.exit_code == 1 and not result.stdout.contains("crash")
+    }
+  })
+}
+
 test "bytes that aren't text never reach the terminal" with scenarios {
   with_tool(() => {
     expect run_script([0xff])
