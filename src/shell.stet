@@ -49,7 +49,7 @@ pub fn step(edit session: Session, edit user: Dialog) -> Next {
 fn split_commands(input: Str) -> List<List<Text>> {
   var commands = List<List<Text>>()
   for line in input.lines() {
-    words = line.cut('#').0.replace(",", " ").words().map(word => Text(word))
+    words = split_words(line)
     first = words.first() else continue
     if commands.is_empty() or Command.from_name(first) is not none {
       commands.push(words)
@@ -59,6 +59,17 @@ fn split_commands(input: Str) -> List<List<Text>> {
   }
 
   commands
+}
+
+// Words are parted by spaces or commas. One that begins with # starts a comment.
+fn split_words(line: Str) -> List<Text> {
+  var words = List<Text>()
+  for word in line.replace(",", " ").words() {
+    if word.starts_with("#") { break }
+    words.push(word)
+  }
+
+  words
 }
 
 fn run_command(edit session: Session, user: Dialog, words: [Text]) -> Next {
