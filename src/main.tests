@@ -155,6 +155,17 @@ test "whatever is between two crash times, both are replayed, or else refused" w
   })
 }
 
+test "a number that's written with a comma isn't replayed as two crashes" with scenarios {
+  time = each("61,500", "1,5s")
+  with_tool(() => {
+    result = run_script("policy a\nreplay 0 {time}\n")
+    expect result.exit_code == 1
+    expect result.stderr
+      == "backoff: line 2: crash time: '{time}' could be one time or several, "
+        + "so write a number with no comma, or put a space after each\n"
+  })
+}
+
 test "bytes that aren't text never reach the terminal" with scenarios {
   with_tool(() => {
     expect run_script([0xff])
