@@ -2,6 +2,7 @@
 import exec { Script }
 import extra/tui
 import server/scenarios { CommandResult, HostProcess, becomes_true, run_command, start_command }
+import ./policy { Millis }
 
 fn with_tool(scene: fn()) { scenarios.run(main, autostart: false, scene) }
 
@@ -163,6 +164,27 @@ test "a number that's written with a comma isn't replayed as two crashes" with s
     expect result.stderr
       == "backoff: line 2: crash time: '{time}' could be one time or several, "
         + "so write a number with no comma, or put a space after each\n"
+  })
+}
+
+test "no time with grouped digits or a decimal comma is replayed" (ms: Millis) with scenarios {
+  grouped = (1000 + ms).with_commas()
+  time = each(grouped, "{grouped}ms", "{grouped}.5s", "{ms / 1000},{ms % 1000}s")
+  list = each(time, "0, {time}, 1h")
+  with_tool(() => {
+    expect run_script("policy a\nreplay {list}\n").stderr.contains("'{time}' could be one time")
+  })
+}
+
+test "commas part any list that can't be one number" (times: List<Millis>) with scenarios {
+  plain = ["0"] + times.map(ms => "{ms}")
+  with_units = ["1ms"] + times.map(ms => "{ms}ms")
+  stamps: List<Text> = ["2026-03-01T09:30:00+01:00", "2026-03-01T09:30:12Z"]
+  (words, comma) = each((plain, ","), (plain[1..] + ["5"], ", "), (with_units, ","), (stamps, ","))
+  with_tool(() => {
+    spaced = run_script("policy a\nreplay {words.join(" ")}\n")
+    expect spaced.exit_code == 0
+    expect run_script("policy a\nreplay {words.join(comma)}\n") == spaced
   })
 }
 
