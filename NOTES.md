@@ -38,8 +38,9 @@
   in memory.
 - Crash times can be in any order, and can repeat. One list can't mix times and timestamps.
 - Timestamps are shown in UTC, and a fraction of a millisecond in one is dropped.
-- A comma parts words as a space does, so `1,000` is two crash times. A word that begins with `#`
-  starts a comment.
+- A comma parts words as a space does, but what could be one number, such as `1,000`, `100,200,300` or
+  `1,5s`, is refused.
+- A word that begins with `#` starts a comment.
 - In pasted text, a line that doesn't begin with a command continues the one before. A mistake drops
   the rest of the paste.
 - A new policy is picked at once. Changing a policy keeps the settings that aren't given.

@@ -19,6 +19,13 @@ pub fn read_list(words: [Text]) -> History {
     is_permutation(result.crashes, offsets(words, origin.ms()))
   }
 
+  if words.first_where(word => word.has(',')) is some(unclear) {
+    refuse(
+      "crash time: '{unclear}' could be one time or several, "
+        + "so write a number with no comma, or put a space after each"
+    )
+  }
+
   if words.any(word => word.has(':')) { return read_timestamps(words) }
   var crashes = List<Millis>()
   for word in words { crashes.push(values.read_millis("crash time", word)) }

@@ -106,6 +106,7 @@ table Mistake | line: Str           | message: Str {
   unknown     | "restart"           | "'restart' isn't a command, so try: help"
   extra       | "policies all"      | "policies takes nothing after it"
   no_name     | "policy base=1s"    | "'base=1s' can't be a name, so begin with one, as in: policy fast base=100ms"
+  comma       | "policy 1,000"      | "'1,000' can't be a name, so begin with one, as in: policy fast base=100ms"
   jitter      | "policy a jitter=2" | "jitter: '2' isn't between 0 and 1"
   seed        | "seed x"            | "seed: can't read 'x' as a whole number"
   seeds       | "seed 1 2"          | "seed takes one number"

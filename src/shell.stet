@@ -64,13 +64,31 @@ fn split_commands(input: Str) -> List<List<Text>> {
 // Words are parted by spaces or commas. One that begins with # starts a comment.
 fn split_words(line: Str) -> List<Text> {
   var words = List<Text>()
-  for word in line.replace(",", " ").words() {
-    if word.starts_with("#") { break }
-    words.push(word)
+  for spaced in line.words() {
+    for word in split_at_commas(spaced.trim_chars(",")) {
+      if word.starts_with("#") { return words }
+      if not word.is_empty() { words.push(word) }
+    }
   }
 
   words
 }
+
+const digits = ascii_set("0123456789")
+
+// What could be one number, such as 61,500 or 1,5s, is left whole, so that it's refused.
+fn split_at_commas(text: Str) -> List<Str> {
+  parts = text.split(',').list()
+  if parts.size == 1 or not parts[..parts.size - 1].all(is_digits) { return parts }
+
+  is_grouped = parts[0].size <= 3
+    and not parts[0].starts_with("0")
+    and parts[1..].all(part => part.bytes.skip(0, digits) == 3)
+  is_decimal = parts.size == 2 and 0 < parts[1].bytes.skip(0, digits) < parts[1].size
+  if is_grouped or is_decimal { [text] } else { parts }
+}
+
+fn is_digits(text: Str) -> Bool { 0 < text.size == text.bytes.skip(0, digits) }
 
 fn run_command(edit session: Session, user: Dialog, words: [Text]) -> Next {
   // A command that's refused or canceled changes nothing.
@@ -98,7 +116,7 @@ fn run_command(edit session: Session, user: Dialog, words: [Text]) -> Next {
 
 fn define_policy(edit session: Session, user: Dialog, arguments: [Text]) {
   name = arguments.first() else refuse("give the policy a name, as in: policy fast")
-  if name.has('=') or name.chars.any(char => char.is_unsafe_to_print()) {
+  if name.has('=') or name.has(',') or name.chars.any(char => char.is_unsafe_to_print()) {
     refuse("'{name}' can't be a name, so begin with one, as in: policy fast base=100ms")
   }
 
