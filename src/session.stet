@@ -69,6 +69,9 @@ pub fn Session.compared(self) -> List<NamedPolicy> {
   }
 
   claim every name in @picked { result.any(named => named.name == name) }
+  claim every at in 0..result.size {
+    every before in 0..at { result[before].name != result[at].name }
+  }
 
   @policies.filter_map((name, policy) => if @picked.has(name) {
     NamedPolicy { name, policy }
