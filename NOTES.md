@@ -2,7 +2,8 @@
 
 ## Open questions about the spec
 1. **Does a crash count among its own "consecutive failures"?** Here it doesn't. The exponent is the
-   number of failures in a row before it, so the first restart waits the base delay.
+   number of failures in a row before it, so the first restart waits the base delay. If it counted,
+   each delay below the cap would be longer by the multiplier.
 2. **What ends a run of consecutive failures?** A policy has no setting for that. Here the count goes
    back to zero once the service has stayed up for a whole window.
 3. **Does the supervisor give up on a crash-looping service?** Here it marks the service and keeps
@@ -10,7 +11,15 @@
    would leave it down from the first mark on.
 4. **What of a recorded crash that falls while the simulated service is down?** A stopped service
    can't crash, so here it causes no restart, and is reported as skipped. Later crashes keep their
-   recorded times.
+   recorded times. So a slow policy skips more crashes, and is less likely to be marked. The
+   alternative is to replay the gaps between crashes as time spent up.
+5. **Should Ctrl-C cancel just a replay that's being computed?** Here it ends the shell, and the
+   policies are lost. A million crashes take about a second for each policy. The alternative is to
+   return to the prompt, which needs the replay to be computed in steps.
+6. **Should a file of crash times be accepted?** Here piped times have to be on the `replay` line, and
+   a column of them is a mistake, though it works in a paste. The alternative is `replay FILE`.
+7. **Should a time with digits past the nanosecond be refused?** Here they aren't read, so
+   `0.30000000000000004s` is 300ms, though `0.3004s` is refused. Refusing it needs a parser of our own.
 
 ## Rules that must always hold
 1. A delay before jitter is exactly base × multiplier ^ consecutive failures, rounded down to a whole

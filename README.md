@@ -35,7 +35,8 @@ The replay prints:
 
 `n` is the number of consecutive failures before the crash, which goes back to 0 once the service has
 stayed up for a whole window. `backoff` is the delay before jitter. A crash is *skipped* if the
-service was already down. A report that doesn't fit on the terminal opens in your pager.
+service was already down. `CRASH-LOOPING` marks each restart that takes the count in the window over
+the burst limit, and `still looping` one that finds it over already. A report that doesn't fit on the terminal opens in your pager.
 
 | Command | What it does |
 |-|-|
@@ -69,27 +70,30 @@ For every policy, seed and sorted list of crash times, in the timeline that's co
 - Each crash either causes one restart or fell while the service was down, and no two downtimes overlap.
 - The restarts and the skipped crashes add up to the crashes given. The downtime is the sum of the
   delays, and never more than the time from the first crash to the last restart.
-- The time that's declared is that of the first restart over the limit, and there's none only if no
+- The summary's time of declaration is that of the first restart over the limit, and there's none only if no
   restart is over.
 - Computing it ends, and nothing in it overflows. The proof leaves out running out of memory or stack.
 
 For the crashes that go in:
-- A list that's accepted is sorted with no crash lost, repeated or moved. Reading each time is only tested.
+- A list that's accepted is sorted with no crash lost, repeated or moved. Splitting the line into times,
+  reading each, and that a good list is accepted are only tested.
 - A pattern has `count` crashes from time zero, and each gap is one that its shape allows. It's never
   refused if it would fit in 1000 years with every gap at its longest.
 
 For the report:
-- Each policy that's compared gets the table of its own timeline, whichever others are compared.
+- Each policy that's handed to the report gets the table of its own timeline, whichever others are
+  there. Handing it the picked policies and the crashes is only tested.
 - That table's rows are one for each restart, with its crash time, n, backoff, delay, restart time and
-  count under the right headings. Writing a value as text and lining up the rows are only tested.
+  count under the right headings. Writing a value as text and laying out all the rows are only tested.
 - A report depends only on the picked policies, the crashes or pattern, and the seed. The compiler also
   checks that it reads no clock, outside randomness or other input.
 
 For the session:
 - Defining a policy changes no other, and picks it if it's new. Picking takes exactly the names given,
-  and is refused only if there are none or one is unknown. Exactly the picked policies are compared.
+  and is refused only if there are none or one is unknown. Exactly the picked policies are compared,
+  once each.
 - A command that's refused or canceled leaves the policies, the picks, the seed and the last crashes as
-  they were.
+  they were. That the shell then goes on is only tested.
 
 ## What's checked at run time
 
@@ -98,7 +102,8 @@ its range would stop the program, and the tests try the largest values.
 
 ## What's only tested
 
-- Reading what you type and passing it to the session, the prompts and the menu.
+- Reading what you type and passing it to the session, the prompts and the menu, and that a good
+  command is carried out.
 - That the seed reaches the jitter and the random gaps, that each uses its whole range, and that one
   doesn't echo the other.
 - The text of the report: its first line, the summary, the row numbers and the remarks such as
@@ -106,4 +111,5 @@ its range would stop the program, and the tests try the largest values.
   above is compared in full.
 - When the pager opens, that it's given the whole report, and what happens when it fails or you leave it.
 
-`stet prove` checks the proofs, and `stet test --scripts` runs the tests. One script needs Python 3.11.
+`stet prove` checks the proofs, and `stet test --scripts` runs the tests. The scripts that use a
+real terminal need Linux and Python 3.11.
