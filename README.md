@@ -36,7 +36,8 @@ The replay prints:
 `n` is the number of consecutive failures before the crash, which goes back to 0 once the service has
 stayed up for a whole window. `backoff` is the delay before jitter. A crash is *skipped* if the
 service was already down. `CRASH-LOOPING` marks each restart that takes the count in the window over
-the burst limit, and `still looping` one that finds it over already. A report that doesn't fit on the terminal opens in your pager.
+the burst limit, and `still looping` one that finds it over already. A report that doesn't fit on the
+terminal opens in your pager.
 
 | Command | What it does |
 |-|-|
@@ -70,8 +71,8 @@ For every policy, seed and sorted list of crash times, in the timeline that's co
 - Each crash either causes one restart or fell while the service was down, and no two downtimes overlap.
 - The restarts and the skipped crashes add up to the crashes given. The downtime is the sum of the
   delays, and never more than the time from the first crash to the last restart.
-- The summary's time of declaration is that of the first restart over the limit, and there's none only if no
-  restart is over.
+- The summary's time of declaration is that of the first restart over the limit, and there's none
+  only if no restart is over.
 - Computing it ends, and nothing in it overflows. The proof leaves out running out of memory or stack.
 
 For the crashes that go in:

@@ -39,6 +39,7 @@ pub fn judge(times: [Size], policy: Policy) -> List<Verdict> {
 
   var verdicts = List<Verdict>(), oldest = 0
   for at, time in times {
+    // The restarts before `oldest` had left the window already, so it never has to move back.
     invariant every gone in 0..oldest { times[at - 1] - times[gone] >= policy.window }
 
     while time - times[oldest] >= policy.window { oldest += 1 }
