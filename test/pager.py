@@ -11,7 +11,8 @@ COMMANDS = [b"policy a base=1 jitter=1", b"replay random count=5000"]
 piped = subprocess.run([PROGRAM], input=b"\n".join(COMMANDS), capture_output=True, check=True)
 report = piped.stdout.partition(b"\n")[2]
 
-shell = Shell(TERM="xterm", PAGER="cat > paged; echo the pager waits; exec sleep 60")
+# The process that waits prints the cue itself, since sh can lose a Ctrl-C just before an exec.
+shell = Shell(TERM="xterm", PAGER="cat > paged; echo the pager waits > cue; exec tail -f cue")
 shell.press(COMMANDS[0] + b"\r", b"a: base=1ms", b"backoff>")
 shell.press(COMMANDS[1] + b"\r", b"the pager waits")
 with open("paged", "rb") as paged:
