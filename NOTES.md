@@ -1,25 +1,9 @@
 # Notes
 
 ## Open questions about the spec
-1. **Does a crash count among its own "consecutive failures"?** Here it doesn't. The exponent is the
-   number of failures in a row before it, so the first restart waits the base delay. If it counted,
-   each delay below the cap would be longer by the multiplier.
-2. **What ends a run of consecutive failures?** A policy has no setting for that. Here the count goes
-   back to zero once the service has stayed up for a whole window.
-3. **Does the supervisor give up on a crash-looping service?** Here it marks the service and keeps
-   restarting it, so "how long it stayed down" is the sum of the delays. A supervisor that gives up
-   would leave it down from the first mark on.
-4. **What of a recorded crash that falls while the simulated service is down?** A stopped service
-   can't crash, so here it causes no restart, and is reported as skipped. Later crashes keep their
-   recorded times. So a slow policy skips more crashes, and is less likely to be marked. The
-   alternative is to replay the gaps between crashes as time spent up.
-5. **Should Ctrl-C cancel just a replay that's being computed?** Here it ends the shell, and the
-   policies are lost. A million crashes take about a second for each policy. The alternative is to
-   return to the prompt, which needs the replay to be computed in steps.
-6. **Should a file of crash times be accepted?** Here piped times have to be on the `replay` line, and
-   a column of them is a mistake, though it works in a paste. The alternative is `replay FILE`.
-7. **Should a time with digits past the nanosecond be refused?** Here they aren't read, so
-   `0.30000000000000004s` is 300ms, though `0.3004s` is refused. Refusing it needs a parser of our own.
+1. **Should an outage be refused if a failed start in it would crash after 1000 years?** Here it's
+   replayed, as in `replay 0..1000y life=1000y`, since the ticket sets no such limit. But no list can
+   hold a time that late, so rule 8 can't be tried on that timeline.
 
 ## Rules that must always hold
 1. A delay before jitter is exactly base × multiplier ^ consecutive failures, rounded down to a whole
@@ -27,13 +11,23 @@
 2. Jitter never moves a delay by more than the stated fraction, and never below zero.
 3. My service is marked crash-looping at exactly the restart that takes the count in the trailing
    window over the burst limit, and never before.
-4. Every crash that I give is accounted for: it causes one restart, or it fell while the service was
-   already down. No moment of downtime is counted twice.
+4. Every crash that I list is joined, is skipped or causes one restart. Every moment of an outage
+   counts as downtime, and no moment counts twice.
 5. The same seed and inputs always give me the same timeline, whichever policies it's compared with
    and whatever I ran before.
 6. A command that's refused or canceled changes nothing that I've set up.
+7. During an outage my service is never up for longer than `life` at a stretch. It crashes only at a
+   listed crash, at an outage's start, or `life` after a failed start.
+8. Replaying the crashes that a policy met, skipped ones included, as a plain list with the same seed
+   gives it the same restarts, delays and marks.
 
 ## Other rules
+- A crash doesn't count among its own consecutive failures, so the first restart waits the base delay.
+- A run of consecutive failures ends once the service has stayed up for a whole window. The supervisor
+  can't tell a failed start from another, so one that lasts a whole window ends the run too.
+- The supervisor never gives up. It marks a crash-looping service, and keeps restarting it.
+- A listed crash that falls while the service is down causes no restart, and is reported as skipped.
+  Later crashes keep their listed times.
 - A restart that's exactly one window old has left the window.
 - A crash at the very millisecond of a restart finds the service up, and so counts.
 - A service is declared anew by each restart that takes the count over the limit, even if the count only
@@ -41,14 +35,15 @@
 - Jitter is applied after the cap, so a jittered delay can be above the cap.
 - A base above the cap is allowed, and every delay is then the cap.
 - A time is a whole number of milliseconds, up to 1000 years, and a window is at least 1ms. One with a
-  fraction of a millisecond is refused, though digits past the nanosecond aren't read.
+  fraction of a millisecond is refused, though digits past the nanosecond aren't read, so
+  `0.30000000000000004s` is 300ms.
 - A multiplier is at least 1 and a jitter fraction is from 0 to 1, each with up to three decimal places.
 - A generated pattern starts at time zero, and has at most 1,000,000 crashes, since its report is held
   in memory.
 - Crash times can be in any order, and can repeat. One list can't mix times and timestamps.
 - Timestamps are shown in UTC, and a fraction of a millisecond in one is dropped.
 - A comma parts words as a space does, but what could be one number, such as `1,000`, `100,200,300` or
-  `1,5s`, is refused.
+  `1,5s`, is refused. So it is at an end of an outage, and as the value of `life` or `join`.
 - A word that begins with `#` starts a comment.
 - In pasted text, a line that doesn't begin with a command continues the one before. A mistake drops
   the rest of the paste.
@@ -56,5 +51,28 @@
 - On a terminal that can't run the line editor, such as `TERM=dumb`, a line of 4,095 bytes or more is
   refused, since the terminal may have cut it.
 - Piped commands are never prompted: `policy NAME` takes the defaults, and `pick` needs names.
+- Piped crash times have to be on the `replay` line. A column of them is a mistake, and no command
+  reads a file.
+- Ctrl-C while a replay is being computed ends the shell.
 - If the pager fails, the report is printed instead.
 - Nothing is saved when the shell ends.
+
+### Outages
+- An outage `FROM..TO` includes FROM but not TO, and FROM must be before TO. Each end is read or refused
+  as a crash time is. Three dots are refused, since `0...5s` would end at half a second.
+- `life` is 1s by default, and at least 1ms. `life` and `join` may each stand anywhere in a list, once.
+  Settings alone are refused, and patterns take neither. A bare `replay` repeats them, and a new list
+  starts from the defaults.
+- `join` replaces each run of listed crashes, each at most that long after the one before, by an outage
+  from its first to its last. A run that's all at one instant stays, and an outage's FROM is never part
+  of a run. Then outages that overlap or touch become one.
+- An outage's FROM acts as a listed crash: it can be skipped, and can cut a failed start short. It isn't
+  counted among the crashes in a report's first line.
+- A restart in an outage is a failed start. It crashes `life` later, even if the outage is over. If a
+  listed crash comes sooner, or at that moment, only the listed one happens.
+- Downtime is the delays, and the time from each failed start to its crash.
+- After an outage, the service is back at the first restart, at or after TO, that isn't a failed start.
+  The lag is from TO until then.
+- A replay is refused if a picked policy would make over 1,000,000 failed starts, in all its outages
+  together. The first such policy is named.
+- A replay with no outage shows nothing about outages, even if it has `life` or `join`.
