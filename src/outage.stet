@@ -1,0 +1,35 @@
+// Stretches of time in which every start of the service fails.
+import ./policy { Millis }
+
+// It includes `from` but not `to`.
+pub data Outage { from: Millis, to: Millis } where from < to
+
+// These are in time order, and no two overlap or touch.
+pub type Outages = List<Outage> where every at in 1..it.size { it[at - 1].to < it[at].from }
+
+pub spec fn is_covered(outages: [Outage], time: Int) -> Bool {
+  any outage in outages { outage.from <= time < outage.to }
+}
+
+pub fn includes(outages: Outages, time: Int) -> Bool {
+  claim result == is_covered(outages, time)
+
+  at = outages.partition_point(outage => outage.to <= time)
+  at < outages.size and outages[at].from <= time
+}
+
+// Makes one of the outages that overlap or touch. They can be in any order.
+pub fn merge(outages: [Outage]) -> Outages {
+  claim every time: Int { is_covered(result, time) == is_covered(outages, time) }
+
+  var merged = List<Outage>()
+  for outage in outages.sorted_by(outage => outage.from) {
+    if merged.last() is some(last) and outage.from <= last.to {
+      merged[merged.size - 1] = Outage { from: last.from, to: max(last.to, outage.to) }
+    } else {
+      merged.push(outage)
+    }
+  }
+
+  merged
+}
