@@ -1,10 +1,29 @@
 // A crash history, and how one is read from a list of times.
 import time
+import ./outage { Outages }
 import ./policy { Millis }
 import ./values { refuse }
 
-// The crashes are counted from `origin` if they were given as timestamps.
-pub data History { crashes: List<Millis>, origin: Moment? = none } where crashes.is_sorted()
+// How long a start lasts in an outage.
+pub type Life = Millis where it >= 1
+
+const default_life = 1000
+
+// Times are counted from `origin` if they were given as timestamps.
+pub data History {
+  crashes: List<Millis>,
+  outages: Outages = [],
+  life: Life = default_life,
+  origin: Moment? = none,
+} where crashes.is_sorted()
+
+// Returns the crashes whose times no policy can change: those listed, and the start of each outage.
+pub fn History.fixed_crashes(self) -> List<Millis> {
+  claim result.is_sorted()
+  claim is_permutation(result, @crashes + @outages.map(outage => outage.from))
+
+  (@crashes + @outages.map(outage => outage.from)).sorted()
+}
 
 // Reads times from the start, such as 90s, or else RFC 3339 timestamps. They can be in any order.
 pub fn read_list(words: [Text]) -> History {

@@ -35,7 +35,7 @@ test "jitter doesn't echo the random gaps of the same seed" {
   seed = each(1, 0, -1, 42, Int.max_value())
   drawn = gaps(read_pattern(:random, ["count=21", "gap=1000s"]).generate(seed).crashes)
   policy = Policy { base: 1_000_000, multiplier: 1, cap: 1_000_000, jitter: 1, burst: 0, window: 1 }
-  far_apart = read_pattern(:steady, ["count=20", "gap=1h"]).generate(seed).crashes
+  far_apart = read_pattern(:steady, ["count=20", "gap=1h"]).generate(seed)
   delays = timeline.replay(policy, far_apart, seed).restarts.map(restart => Int(restart.delay))
   expect delays.size == 20
   expect not delays.any(delay => drawn.has(delay))

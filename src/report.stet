@@ -13,14 +13,14 @@ const year_10000 = Moment.from_seconds(253_402_300_800)
 pub fn render(policies: [NamedPolicy], history: History, seed: Int) -> Text uses nothing {
   // Each policy is shown with its own timeline, whichever others it's compared with.
   claim result.ends_with(policies.flat_map(named => {
-    replayed = timeline.replay(named.policy, history.crashes, seed)
+    replayed = timeline.replay(named.policy, history, seed)
     title(named).bytes + timeline_table(replayed, history.origin).bytes
   }))
 
   var summary: List<List<Text>> = [["policy", "restarts", "skipped", "downtime", "crash-looping"]]
   var timelines = ""
   for named in policies {
-    replayed = timeline.replay(named.policy, history.crashes, seed)
+    replayed = timeline.replay(named.policy, history, seed)
     summary.push(summary_row(named.name, replayed, history.origin))
     timelines.add(title(named))
     timelines.add(timeline_table(replayed, history.origin))

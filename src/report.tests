@@ -114,7 +114,7 @@ test "the printed report reads back as the timelines that were computed" (
   summary = sections[0].lines()
   expect summary.size == 1 + compared.size
   for place, named in compared {
-    replayed = timeline.replay(named.policy, history.crashes, seed)
+    replayed = timeline.replay(named.policy, history, seed)
     expect summary[1 + place].starts_with("{named.name} ")
     expect_summary(summary[1 + place], replayed, crashes.size, origin)
 

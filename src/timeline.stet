@@ -2,15 +2,26 @@
 import random
 import ./backoff { JitteredDelay }
 import ./crash_loop { Verdict }
-import ./policy { Millis, Policy }
+import ./history { History, Life }
+import ./outage { Outage, Outages }
+import ./policy { Millis, Policy, max_ms }
+
+// A failed start can crash up to a whole life after the last time that can be listed.
+pub type CrashTime = Int where 0 <= it <= 2 * max_ms
+
+// A crash is one of the history's fixed crashes, or else a failed start reached the end of its
+// life.
+pub type Cause = fixed | end_of_life
 
 pub data Restart {
-  crash_number: Size,  // the position in the history of the crash that caused it
-  crashed_at: Millis,
+  cause: Cause,
+  fixed_before: Size,  // how many fixed crashes came before the crash that caused it
+  crashed_at: CrashTime,
   failures: Size,   // how many consecutive failures came before that crash
   backoff: Millis,  // the delay before jitter
   delay: JitteredDelay,
-  skipped: Size,  // how many of the following crashes fell while the service was down
+  skipped: Size,         // how many of the following fixed crashes fell while the service was down
+  fails_after: Millis?,  // if it's a failed start, how long it lasts
 }
 
 pub fn Restart.time(self) -> Size {
@@ -20,14 +31,20 @@ pub fn Restart.time(self) -> Size {
   @crashed_at + @delay
 }
 
+pub fn Restart.is_failed_start(self) -> Bool { @fails_after is not none }
+
+// A failed start serves nobody, so the service counts as down until it crashes.
+pub fn Restart.down_until(self) -> Size { @time() + (@fails_after else 0) }
+
 // There's one verdict for each restart.
 pub data Timeline { restarts: List<Restart>, verdicts: List<Verdict> }
 
 // Each replay starts its own generator, so that no policy's jitter depends on another's.
-pub fn replay(policy: Policy, crashes: [Millis], seed: Int) -> Timeline uses nothing {
-  require crashes.is_sorted()
+pub fn replay(policy: Policy, history: History, seed: Int) -> Timeline uses nothing {
+  spec crashes = history.fixed_crashes()
   claim follows_policy(result.restarts, policy)
   claim follows_history(result.restarts, crashes)
+  claim follows_outages(result.restarts, history.outages, history.life)
   claim next_crash(result.restarts, result.restarts.size) == crashes.size
   claim result.verdicts.size == result.restarts.size
   claim every at, verdict in result.verdicts {
@@ -36,15 +53,15 @@ pub fn replay(policy: Policy, crashes: [Millis], seed: Int) -> Timeline uses not
 
   // A service that's down never crashes, so no downtime is counted twice.
   claim every at in 1..result.restarts.size {
-    result.restarts[at - 1].time() <= result.restarts[at].crashed_at
+    result.restarts[at - 1].down_until() <= result.restarts[at].crashed_at
   }
 
-  // The restarts and the skipped crashes add up to the crashes that were given.
-  claim result.restarts.size + total_skipped(result.restarts) == crashes.size
+  // The fixed crashes that caused a restart and those that were skipped add up to all of them.
+  claim total_fixed(result.restarts) + total_skipped(result.restarts) == crashes.size
 
   // The service is never said to be down for longer than from its first crash to its last restart.
   claim if result.restarts.last() is some(last) {
-    total_delay(result.restarts) <= last.time() - crashes[0]
+    total_downtime(result.restarts) <= last.time() - crashes[0]
   }
 
   // The summary names the first restart that's over the burst limit, and "never" means that none
@@ -58,7 +75,7 @@ pub fn replay(policy: Policy, crashes: [Millis], seed: Int) -> Timeline uses not
   claim never panics except ["deep recursion"]  // The library of big numbers recurses.
   claim terminates
 
-  restarts = schedule_restarts(policy, crashes, seed)
+  restarts = schedule_restarts(policy, history.fixed_crashes(), history.outages, history.life, seed)
   verdicts = crash_loop.judge(restarts.map(restart => restart.time()), policy)
   proof crash_loop.healthy_until_declared(
     verdicts,
@@ -69,52 +86,87 @@ pub fn replay(policy: Policy, crashes: [Millis], seed: Int) -> Timeline uses not
   Timeline { restarts, verdicts }
 }
 
-fn schedule_restarts(policy: Policy, crashes: [Millis], seed: Int) -> List<Restart> {
+fn schedule_restarts(
+  policy: Policy,
+  crashes: [Millis],
+  outages: Outages,
+  life: Life,
+  seed: Int,
+) -> List<Restart> {
   proved require crashes.is_sorted()
   claim follows_policy(result, policy)
   claim follows_history(result, crashes)
+  claim follows_outages(result, outages, life)
   claim next_crash(result, result.size) == crashes.size
-  claim every at in 1..result.size { result[at - 1].time() <= result[at].crashed_at }
-  claim result.size + total_skipped(result) == crashes.size
-  claim if result.last() is some(last) { total_delay(result) <= last.time() - crashes[0] }
+  claim every at in 1..result.size { result[at - 1].down_until() <= result[at].crashed_at }
+  claim total_fixed(result) + total_skipped(result) == crashes.size
+  claim if result.last() is some(last) { total_downtime(result) <= last.time() - crashes[0] }
 
-  backoffs = backoff.delays(policy, crashes.size)
+  var backoffs = backoff.delays(policy, crashes.size)
   var rng = random.new(seed), restarts = List<Restart>(), next = 0
-  while next < crashes.size {
+  while coming_crash(restarts, crashes.get(next)) is some((cause, crashed_at)) {
     invariant follows_policy(restarts, policy)
     invariant follows_history(restarts, crashes)
     invariant next == next_crash(restarts, restarts.size)
-    invariant every at in 1..restarts.size { restarts[at - 1].time() <= restarts[at].crashed_at }
-    invariant if restarts.last() is some(last) { last.failures < next }
-    invariant restarts.size + total_skipped(restarts) == next
-    invariant if restarts.last() is some(last) { total_delay(restarts) <= last.time() - crashes[0] }
+    invariant every at in 1..restarts.size {
+      restarts[at - 1].down_until() <= restarts[at].crashed_at
+    }
 
-    crashed_at = crashes[next]
+    invariant total_fixed(restarts) + total_skipped(restarts) == next
+    invariant if restarts.last() is some(last) {
+      total_downtime(restarts) <= last.down_until() - crashes[0]
+    }
+
     failures = if restarts.last() is some(last) {
       failures_after(last, crashed_at, policy)
     } else {
       0
     }
 
+    // Failed starts can make a run of failures longer than the list of crashes.
+    if failures >= backoffs.size { backoffs = backoff.delays(policy, 2 * failures + 1) }
+
     delay = backoff.add_jitter(backoffs[failures], policy.jitter, edit rng)
-    skipped = count_before(crashes[next + 1..], crashed_at + delay)
+    time = crashed_at + delay
+    fixed_before = next
+    if cause is :fixed { next += 1 }
+    skipped = count_before(crashes[next..], time)
+    next += skipped
     restarts.push(Restart {
-      crash_number: next,
+      cause,
+      fixed_before,
       crashed_at,
       failures,
       backoff: backoffs[failures],
       delay,
       skipped,
+      fails_after: if outage.includes(outages, time) {
+        lifespan(time, life, crashes.get(next))
+      } else {
+        none
+      },
     })
-
-    next += 1 + skipped
   }
 
   restarts
 }
 
+// If a fixed crash comes just as a failed start's life ends, only the fixed one happens.
+fn coming_crash(restarts: [Restart], next_fixed: Millis?) -> (Cause, CrashTime)? {
+  if restarts.last() is some(last) and last.is_failed_start() and next_fixed != last.down_until() {
+    return (:end_of_life, last.down_until())
+  }
+
+  (:fixed, try next_fixed)
+}
+
+// How long a failed start lasts, which the next fixed crash can cut short.
+fn lifespan(started_at: Size, life: Life, next_fixed: Millis?) -> Millis {
+  if next_fixed is some(crash) { min(life, crash - started_at) } else { life }
+}
+
 // Staying up for a whole window ends a run of consecutive failures.
-fn failures_after(previous: Restart, crashed_at: Millis, policy: Policy) -> Size {
+fn failures_after(previous: Restart, crashed_at: CrashTime, policy: Policy) -> Size {
   if crashed_at - previous.time() >= policy.window { 0 } else { previous.failures + 1 }
 }
 
@@ -132,23 +184,40 @@ pub spec fn follows_policy(restarts: [Restart], policy: Policy) -> Bool {
   }
 }
 
-// Each restart answers the next crash in the history, and skips only those before its own time.
+// Each restart answers the next fixed crash, or one that comes sooner, and skips only those before
+// its own time.
 pub spec fn follows_history(restarts: [Restart], crashes: [Millis]) -> Bool {
   every at, restart in restarts {
-    first = restart.crash_number
+    first = restart.fixed_before
+    following = if restart.cause is :fixed { first + 1 } else { first }
     first == next_crash(restarts, at)
-      and first + restart.skipped < crashes.size
-      and restart.crashed_at == crashes[first]
-      and every later in first + 1..crashes.size {
-        (crashes[later] < restart.time()) == (later <= first + restart.skipped)
+      and following + restart.skipped <= crashes.size
+      and (restart.cause is :fixed) == (crashes.get(first) == restart.crashed_at)
+      and every later in following..crashes.size {
+        restart.crashed_at <= crashes[later]
+          and (crashes[later] < restart.time()) == (later < following + restart.skipped)
       }
   }
 }
 
-// The position of the first crash that the first `count` restarts don't account for.
+// The restarts in an outage are the failed starts. Each lasts until the next crash, which comes
+// `life` later unless it's a fixed one that comes sooner. Any other crash is a fixed one.
+pub spec fn follows_outages(restarts: [Restart], outages: [Outage], life: Int) -> Bool {
+  every at, restart in restarts {
+    restart.is_failed_start() == outage.is_covered(outages, restart.time())
+      and (if restart.fails_after is some(span) {
+        span <= life
+          and at + 1 < restarts.size
+          and restarts[at + 1].crashed_at == restart.time() + span
+      })
+      and (restart.cause is :fixed or (at > 0 and restarts[at - 1].fails_after == life))
+  }
+}
+
+// The position of the first fixed crash that the first `count` restarts don't account for.
 pub spec fn next_crash(restarts: [Restart], count: Int) -> Int {
   previous = restarts.get(count - 1) else return 0
-  previous.crash_number + 1 + previous.skipped
+  previous.fixed_before + (if previous.cause is :fixed { 1 } else { 0 }) + previous.skipped
 }
 
 pub spec fn is_first_over_limit(time: Size?, times: [Size], policy: Policy) -> Bool {
@@ -162,7 +231,13 @@ pub spec fn is_first_over_limit(time: Size?, times: [Size], policy: Policy) -> B
   }
 }
 
-pub spec fn total_delay(restarts: [Restart]) -> Int { restarts.sum(restart => restart.delay) }
+pub spec fn total_downtime(restarts: [Restart]) -> Int {
+  restarts.sum(restart => restart.down_until() - restart.crashed_at)
+}
+
+pub spec fn total_fixed(restarts: [Restart]) -> Int {
+  restarts.count(restart => restart.cause is :fixed)
+}
 
 pub spec fn total_skipped(restarts: [Restart]) -> Int { restarts.sum(restart => restart.skipped) }
 
@@ -173,9 +248,9 @@ pub fn Timeline.first_declared(self) -> Size? {
 }
 
 pub fn Timeline.downtime(self) -> Int {
-  claim result == total_delay(@restarts)
+  claim result == total_downtime(@restarts)
 
-  @restarts.sum(restart => Int(restart.delay))
+  @restarts.sum(restart => Int(restart.delay) + (restart.fails_after else 0))
 }
 
 pub fn Timeline.skipped(self) -> Int {

@@ -1,5 +1,9 @@
 const doubling = Policy { base: 100, multiplier: 2, cap: 1000, jitter: 0, burst: 2, window: 5000 }
 
+fn replay_list(policy: Policy, crashes: [Millis], seed: Int) -> Timeline {
+  replay(policy, History { crashes }, seed)
+}
+
 fn Timeline.times(self) -> List<Size> { @restarts.map(restart => restart.time()) }
 
 fn Timeline.declared_times(self) -> List<Size> {
@@ -12,25 +16,25 @@ fn Timeline.declared_times(self) -> List<Size> {
 }
 
 test "each restart waits longer, and the one over the limit is declared" {
-  timeline = replay(doubling, [0, 1000, 2000, 3000], 1)
+  timeline = replay_list(doubling, [0, 1000, 2000, 3000], 1)
   expect timeline.times() == [100, 1200, 2400, 3800]
   expect timeline.first_declared() == 2400
   expect timeline.downtime() == 1500
 }
 
 test "no crashes make an empty timeline" {
-  timeline = replay(doubling, [], 1)
+  timeline = replay_list(doubling, [], 1)
   expect timeline.restarts.is_empty() and timeline.first_declared() is none
   expect timeline.downtime() == 0
 }
 
 test "staying up for a whole window resets the backoff" {
-  expect replay(doubling, [0, 5099], 1).restarts[1].delay == 200
-  expect replay(doubling, [0, 5100], 1).restarts[1].delay == 100
+  expect replay_list(doubling, [0, 5099], 1).restarts[1].delay == 200
+  expect replay_list(doubling, [0, 5100], 1).restarts[1].delay == 100
 }
 
 test "a crash is skipped while the service is down, but not at the moment that it's back" {
-  timeline = replay(doubling, [0, 0, 99, 100], 1)
+  timeline = replay_list(doubling, [0, 0, 99, 100], 1)
   expect timeline.times() == [100, 300]
   expect timeline.restarts.map(restart => restart.skipped) == [2, 0]
 }
@@ -38,36 +42,49 @@ test "a crash is skipped while the service is down, but not at the moment that i
 test "the seed decides the jitter" {
   jittery = Policy { ..doubling, jitter: 0.5 }
   crashes: List<Millis> = [0, 2000, 4000, 6000]
-  expect replay(jittery, crashes, 7) == replay(jittery, crashes, 7)
-  expect replay(jittery, crashes, 7) != replay(jittery, crashes, 8)
+  expect replay_list(jittery, crashes, 7) == replay_list(jittery, crashes, 7)
+  expect replay_list(jittery, crashes, 7) != replay_list(jittery, crashes, 8)
 }
 
 // The delay has a billion possible values, so these seeds only share one if a bit is ignored.
 test "every bit of the seed counts" {
   wide = Policy { ..doubling, base: 500_000_000, cap: 500_000_000, jitter: 1 }
   seeds = List.filled_by(63, bit => 1 << bit) + [0, Int.min_value()]
-  expect Set.of(seeds.map(seed => replay(wide, [0], seed).downtime())).size == seeds.size
+  expect Set.of(seeds.map(seed => replay_list(wide, [0], seed).downtime())).size == seeds.size
 }
 
 // A random pattern relies on this, to keep its own stream apart.
 test "jitter draws from stream 0 of the seed as it was given" (seed: Int) {
   wide = Policy { ..doubling, base: 500_000_000, cap: 500_000_000, jitter: 1 }
   var rng = random.stream(seed, 0)
-  expect replay(wide, [0], seed).downtime() == rng.between(0, 1_000_000_000)
+  expect replay_list(wide, [0], seed).downtime() == rng.between(0, 1_000_000_000)
 }
 
 test "each restart draws its own jitter" {
-  level = Policy { ..doubling, base: 10, multiplier: 1, jitter: 0.2 }
-  delays = replay(level, List.filled_by(200, at => Millis(at * 20)), 1).restarts
+  jittery = Policy { ..doubling, base: 10, multiplier: 1, jitter: 0.2 }
+  delays = replay_list(jittery, List.filled_by(200, at => Millis(at * 20)), 1).restarts
     .map(restart => Int(restart.delay))
   expect Set.of(delays).keys().sorted() == [8, 9, 10, 11, 12]
 }
 
 type Tiny = Int where 0 <= it <= 12
 
+// Each span gives the gap before an outage, and its length.
+fn spread_out(spans: [(Tiny, Tiny)]) -> Outages {
+  var outages = List<Outage>(), from = 0
+  for (gap, extra) in spans {
+    outages.push(Outage { from: from + gap, to: from + gap + 1 + extra })
+    from += gap + extra + 2
+  }
+
+  outages
+}
+
 // The model lives through every millisecond, as a supervisor would.
 test "agrees with a supervisor that ticks" (
   gaps: List<Tiny>,
+  spans: List<(Tiny, Tiny)>,
+  extra_life: Tiny,
   base: Tiny,
   cap: Tiny,
   burst: Tiny,
@@ -76,10 +93,14 @@ test "agrees with a supervisor that ticks" (
   var crashes = List<Millis>()
   for gap in gaps { crashes.push((crashes.last() else 0) + gap) }
   window = 1 + extra_window
+  life = 1 + extra_life
+  outages = each([], spread_out(spans))
 
   var times = List<Int>(), declared = List<Int>(), downtime = 0, wait = 0, uptime = 0, failures = 0
-  for now in 0..=(crashes.last() else 0) + cap {
-    var pending = crashes.count(crash => crash == now)
+  var failed_starts = List<Int>(), is_failing = false, skipped = 0
+  for now in 0..=max(crashes.last() else 0, outages.last()?.to else 0) + life + cap {
+    var pending = crashes.count(crash => crash == now) + outages.count(away => away.from == now)
+    if pending == 0 and is_failing and uptime == life { pending = 1 }
     while wait == 0 and pending > 0 {
       if uptime >= window { failures = 0 }
       wait = min(cap, base * 2.pow(min(failures, 10)))  // Ten doublings pass any cap here.
@@ -89,22 +110,105 @@ test "agrees with a supervisor that ticks" (
         declared.push(now + wait)
       }
 
+      is_failing = outages.any(away => away.from <= now + wait < away.to)
+      if is_failing { failed_starts.push(now + wait) }
       failures += 1
       uptime = 0
       pending -= 1
     }
 
-    if wait > 0 {
-      wait -= 1
-      downtime += 1
-    } else {
-      uptime += 1
-    }
+    skipped += pending
+    is_down = wait > 0 or is_failing
+    expect is_down or not outages.any(away => away.from <= now < away.to)
+    if is_down { downtime += 1 }
+    if wait > 0 { wait -= 1 } else { uptime += 1 }
   }
 
-  timeline = replay(Policy { base, multiplier: 2, cap, jitter: 0, burst, window }, crashes, 1)
+  policy = Policy { base, multiplier: 2, cap, jitter: 0, burst, window }
+  timeline = replay(policy, History { crashes, outages, life }, 1)
   expect timeline.times() == times
   expect timeline.declared_times() == declared
   expect timeline.first_declared() == declared.first()
   expect timeline.downtime() == downtime
+  expect timeline.skipped() == skipped
+  expect timeline.restarts
+      .filter(restart => restart.is_failed_start())
+      .map(restart => restart.time())
+    == failed_starts
+}
+
+const level = Policy { ..doubling, base: 10, multiplier: 1 }
+
+// Replays one outage, in which a start lasts 5ms.
+fn replay_outage(
+  from: Millis,
+  to: Millis,
+  crashes: [Millis] = [],
+  policy: Policy = level,
+) -> Timeline {
+  replay(policy, History { crashes, outages: [Outage { from, to }], life: 5 }, 1)
+}
+
+fn Timeline.crash_times(self) -> List<Int> { @restarts.map(restart => Int(restart.crashed_at)) }
+
+test "a failed start crashes a life later, even if the outage is over" {
+  timeline = replay_outage(0, 26)
+  expect timeline.crash_times() == [0, 15, 30]
+  expect timeline.restarts.map(restart => restart.is_failed_start()) == [true, true, false]
+  expect timeline.downtime() == 40
+}
+
+test "a restart at an outage's end succeeds" { expect replay_outage(0, 25).times() == [10, 25] }
+
+test "a restart at an outage's start fails at once" {
+  timeline = replay_outage(10, 11, [0])
+  expect timeline.crash_times() == [0, 10]
+  expect timeline.restarts[0].fails_after == 0
+}
+
+test "an outage's start is skipped if the service is down" {
+  timeline = replay_outage(9, 11, [0])
+  expect timeline.crash_times() == [0, 15] and timeline.skipped() == 1
+}
+
+test "a listed crash that comes by the end of a life is the only one" {
+  crash = each(10, 14, 15)
+  timeline = replay_outage(0, 11, [crash])
+  expect timeline.crash_times() == [0, crash] and timeline.skipped() == 0
+  expect timeline.downtime() == crash + 10
+}
+
+test "the backoff keeps growing through an outage" {
+  expect replay_outage(0, 3000, policy: doubling).restarts.map(restart => Int(restart.delay))
+    == [100, 200, 400, 800, 1000, 1000]
+}
+
+test "the longest life and delay at the latest time don't overflow" {
+  slow = Policy { ..level, base: max_ms - 1, cap: max_ms }
+  history = History { crashes: [], outages: [Outage { from: 0, to: max_ms }], life: max_ms }
+  expect replay(slow, history, 1).times() == [max_ms - 1, 3 * max_ms - 2]
+}
+
+test "the crashes that a policy met give it the same timeline as a plain list" (
+  crashes: List<Tiny>,
+  spans: List<(Tiny, Tiny)>,
+  extra_life: Tiny,
+  base: Tiny,
+  seed: Int,
+) {
+  policy = Policy { base, multiplier: 1.5, cap: 20, jitter: 1, burst: 2, window: 9 }
+  history = History {
+    crashes: crashes.map(crash => Millis(9 * crash)).sorted(),
+    outages: spread_out(spans),
+    life: 1 + extra_life,
+  }
+
+  timeline = replay(policy, history, seed)
+  met = history.fixed_crashes()
+    + timeline.restarts
+      .filter(restart => restart.cause is :end_of_life)
+      .map(restart => Millis(restart.crashed_at))
+  plain = replay_list(policy, met.sorted(), seed)
+  expect plain.crash_times() == timeline.crash_times() and plain.times() == timeline.times()
+  expect plain.verdicts == timeline.verdicts and plain.skipped() == timeline.skipped()
 }
