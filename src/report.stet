@@ -6,21 +6,30 @@ import ./history { History }
 import ./policy { NamedPolicy }
 import ./policy_text
 import ./timeline { Timeline }
-import ./values { format_millis }
+import ./values { format_millis, refuse }
 
 const year_10000 = Moment.from_seconds(253_402_300_800)
 
 pub fn render(policies: [NamedPolicy], history: History, seed: Int) -> Text uses nothing {
   // Each policy is shown with its own timeline, whichever others it's compared with.
-  claim result.ends_with(policies.flat_map(named => {
-    replayed = timeline.replay(named.policy, history, seed)
-    title(named).bytes + timeline_table(replayed, history.origin).bytes
-  }))
+  claim if succeeds {
+    result.ends_with(policies.flat_map(named => {
+      replayed = timeline.replay(named.policy, history, seed)
+      title(named).bytes + timeline_table(replayed, history.origin).bytes
+    }))
+  }
+
+  claim if history.outages.is_empty() { succeeds }
 
   var summary: List<List<Text>> = [["policy", "restarts", "skipped", "downtime", "crash-looping"]]
   var timelines = ""
   for named in policies {
-    replayed = timeline.replay(named.policy, history, seed)
+    replayed = timeline.replay(named.policy, history, seed) catch _ {
+      refuse(
+        "policy {named.name} would make over {timeline.max_failed_starts.with_commas()} failed starts, so try a shorter outage or a longer life"
+      )
+    }
+
     summary.push(summary_row(named.name, replayed, history.origin))
     timelines.add(title(named))
     timelines.add(timeline_table(replayed, history.origin))

@@ -1,4 +1,6 @@
+import ./outage { Outage }
 import ./policy { Millis, Policy }
+import ./values { Refusal }
 
 const eager = NamedPolicy {
   name: "eager",
@@ -122,5 +124,13 @@ test "the printed report reads back as the timelines that were computed" (
     expect lines[0] == "{named.name}: {policy_text.describe(named.policy)}"
     expect lines.size == 2 + replayed.restarts.size
     for at, line in lines[2..] { expect_row(line, replayed, at, origin) }
+  }
+}
+
+test "a policy that would make too many failed starts is named" {
+  spin = NamedPolicy { name: "spin", policy: Policy { ..eager.policy, base: 0 } }
+  history = History { crashes: [], outages: [Outage { from: 0, to: 1_000_001 }], life: 1 }
+  expect render([patient, spin], history, 1) fails Refusal {
+    message: "policy spin would make over 1,000,000 failed starts, so try a shorter outage or a longer life",
   }
 }

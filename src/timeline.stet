@@ -6,6 +6,10 @@ import ./history { History, Life }
 import ./outage { Outage, Outages }
 import ./policy { Millis, Policy, max_ms }
 
+pub const max_failed_starts = 1_000_000
+
+pub data TooManyFailedStarts {}
+
 // A failed start can crash up to a whole life after the last time that can be listed.
 pub type CrashTime = Int where 0 <= it <= 2 * max_ms
 
@@ -42,35 +46,47 @@ pub data Timeline { restarts: List<Restart>, verdicts: List<Verdict> }
 // Each replay starts its own generator, so that no policy's jitter depends on another's.
 pub fn replay(policy: Policy, history: History, seed: Int) -> Timeline uses nothing {
   spec crashes = history.fixed_crashes()
-  claim follows_policy(result.restarts, policy)
-  claim follows_history(result.restarts, crashes)
-  claim follows_outages(result.restarts, history.outages, history.life)
-  claim next_crash(result.restarts, result.restarts.size) == crashes.size
-  claim result.verdicts.size == result.restarts.size
-  claim every at, verdict in result.verdicts {
-    crash_loop.is_right(verdict, result.restarts.map(restart => restart.time()), at, policy)
+
+  // A history with no outage is never refused.
+  claim if history.outages.is_empty() { succeeds }
+  claim if succeeds { total_failed_starts(result.restarts) <= max_failed_starts }
+
+  claim if succeeds {
+    follows_policy(result.restarts, policy)
+      and follows_history(result.restarts, crashes)
+      and follows_outages(result.restarts, history.outages, history.life)
+      and next_crash(result.restarts, result.restarts.size) == crashes.size
+  }
+
+  claim if succeeds { result.verdicts.size == result.restarts.size }
+  claim if succeeds {
+    every at, verdict in result.verdicts {
+      crash_loop.is_right(verdict, result.restarts.map(restart => restart.time()), at, policy)
+    }
   }
 
   // A service that's down never crashes, so no downtime is counted twice.
-  claim every at in 1..result.restarts.size {
-    result.restarts[at - 1].down_until() <= result.restarts[at].crashed_at
-  }
+  claim if succeeds { never_overlap(result.restarts) }
 
   // The fixed crashes that caused a restart and those that were skipped add up to all of them.
-  claim total_fixed(result.restarts) + total_skipped(result.restarts) == crashes.size
+  claim if succeeds {
+    total_fixed(result.restarts) + total_skipped(result.restarts) == crashes.size
+  }
 
   // The service is never said to be down for longer than from its first crash to its last restart.
-  claim if result.restarts.last() is some(last) {
+  claim if succeeds and result.restarts.last() is some(last) {
     total_downtime(result.restarts) <= last.time() - crashes[0]
   }
 
   // The summary names the first restart that's over the burst limit, and "never" means that none
   // is.
-  claim is_first_over_limit(
-    result.first_declared(),
-    result.restarts.map(restart => restart.time()),
-    policy,
-  )
+  claim if succeeds {
+    is_first_over_limit(
+      result.first_declared(),
+      result.restarts.map(restart => restart.time()),
+      policy,
+    )
+  }
 
   claim never panics except ["deep recursion"]  // The library of big numbers recurses.
   claim terminates
@@ -94,24 +110,29 @@ fn schedule_restarts(
   seed: Int,
 ) -> List<Restart> {
   proved require crashes.is_sorted()
-  claim follows_policy(result, policy)
-  claim follows_history(result, crashes)
-  claim follows_outages(result, outages, life)
-  claim next_crash(result, result.size) == crashes.size
-  claim every at in 1..result.size { result[at - 1].down_until() <= result[at].crashed_at }
-  claim total_fixed(result) + total_skipped(result) == crashes.size
-  claim if result.last() is some(last) { total_downtime(result) <= last.time() - crashes[0] }
+  claim if outages.is_empty() { succeeds }
+  claim if succeeds {
+    total_failed_starts(result) <= max_failed_starts
+      and follows_policy(result, policy)
+      and follows_history(result, crashes)
+      and follows_outages(result, outages, life)
+      and next_crash(result, result.size) == crashes.size
+      and never_overlap(result)
+      and total_fixed(result) + total_skipped(result) == crashes.size
+  }
+
+  claim if succeeds and result.last() is some(last) {
+    total_downtime(result) <= last.time() - crashes[0]
+  }
 
   var backoffs = backoff.delays(policy, crashes.size)
-  var rng = random.new(seed), restarts = List<Restart>(), next = 0
+  var rng = random.new(seed), restarts = List<Restart>(), next = 0, failed_starts = 0
   while coming_crash(restarts, crashes.get(next)) is some((cause, crashed_at)) {
     invariant follows_policy(restarts, policy)
     invariant follows_history(restarts, crashes)
     invariant next == next_crash(restarts, restarts.size)
-    invariant every at in 1..restarts.size {
-      restarts[at - 1].down_until() <= restarts[at].crashed_at
-    }
-
+    invariant never_overlap(restarts)
+    invariant failed_starts == total_failed_starts(restarts) <= max_failed_starts
     invariant total_fixed(restarts) + total_skipped(restarts) == next
     invariant if restarts.last() is some(last) {
       total_downtime(restarts) <= last.down_until() - crashes[0]
@@ -132,6 +153,11 @@ fn schedule_restarts(
     if cause is :fixed { next += 1 }
     skipped = count_before(crashes[next..], time)
     next += skipped
+
+    is_failed = outage.includes(outages, time)
+    if is_failed { failed_starts += 1 }
+    if failed_starts > max_failed_starts { fail TooManyFailedStarts {} }
+
     restarts.push(Restart {
       cause,
       fixed_before,
@@ -140,11 +166,7 @@ fn schedule_restarts(
       backoff: backoffs[failures],
       delay,
       skipped,
-      fails_after: if outage.includes(outages, time) {
-        lifespan(time, life, crashes.get(next))
-      } else {
-        none
-      },
+      fails_after: if is_failed { lifespan(time, life, crashes.get(next)) } else { none },
     })
   }
 
@@ -214,6 +236,10 @@ pub spec fn follows_outages(restarts: [Restart], outages: [Outage], life: Int) -
   }
 }
 
+pub spec fn never_overlap(restarts: [Restart]) -> Bool {
+  every at in 1..restarts.size { restarts[at - 1].down_until() <= restarts[at].crashed_at }
+}
+
 // The position of the first fixed crash that the first `count` restarts don't account for.
 pub spec fn next_crash(restarts: [Restart], count: Int) -> Int {
   previous = restarts.get(count - 1) else return 0
@@ -237,6 +263,10 @@ pub spec fn total_downtime(restarts: [Restart]) -> Int {
 
 pub spec fn total_fixed(restarts: [Restart]) -> Int {
   restarts.count(restart => restart.cause is :fixed)
+}
+
+pub spec fn total_failed_starts(restarts: [Restart]) -> Int {
+  restarts.count(restart => restart.is_failed_start())
 }
 
 pub spec fn total_skipped(restarts: [Restart]) -> Int { restarts.sum(restart => restart.skipped) }
