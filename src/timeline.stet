@@ -5,6 +5,7 @@ import ./crash_loop { Verdict }
 import ./history { History, Life }
 import ./outage { Outage, Outages }
 import ./policy { Millis, Policy, max_ms }
+import ./recovery { Recovery }
 
 pub const max_failed_starts = 1_000_000
 
@@ -40,8 +41,8 @@ pub fn Restart.is_failed_start(self) -> Bool { @fails_after is not none }
 // A failed start serves nobody, so the service counts as down until it crashes.
 pub fn Restart.down_until(self) -> Size { @time() + (@fails_after else 0) }
 
-// There's one verdict for each restart.
-pub data Timeline { restarts: List<Restart>, verdicts: List<Verdict> }
+// There's one verdict for each restart, and one recovery for each outage.
+pub data Timeline { restarts: List<Restart>, verdicts: List<Verdict>, recoveries: List<Recovery> }
 
 // Each replay starts its own generator, so that no policy's jitter depends on another's.
 pub fn replay(policy: Policy, history: History, seed: Int) -> Timeline uses nothing {
@@ -62,6 +63,13 @@ pub fn replay(policy: Policy, history: History, seed: Int) -> Timeline uses noth
   claim if succeeds {
     every at, verdict in result.verdicts {
       crash_loop.is_right(verdict, result.restarts.map(restart => restart.time()), at, policy)
+    }
+  }
+
+  claim if succeeds { result.recoveries.size == history.outages.size }
+  claim if succeeds {
+    every at, found in result.recoveries {
+      found.outage == history.outages[at] and recovery.is_right(found, result.restarts)
     }
   }
 
@@ -99,7 +107,7 @@ pub fn replay(policy: Policy, history: History, seed: Int) -> Timeline uses noth
     policy,
     verdicts.find_where(verdict => verdict.status is :declared) else verdicts.size,
   )
-  Timeline { restarts, verdicts }
+  Timeline { restarts, verdicts, recoveries: recovery.measure(restarts, history.outages) }
 }
 
 fn schedule_restarts(
@@ -281,6 +289,14 @@ pub fn Timeline.downtime(self) -> Int {
   claim result == total_downtime(@restarts)
 
   @restarts.sum(restart => Int(restart.delay) + (restart.fails_after else 0))
+}
+
+// Returns none if there was no outage.
+pub fn Timeline.worst_lag(self) -> Size? {
+  claim every found in @recoveries { result is some(worst) and found.lag() <= worst }
+  claim if result is some(worst) { @recoveries.any(found => found.lag() == worst) }
+
+  @recoveries.map(found => found.lag()).max()
 }
 
 pub fn Timeline.skipped(self) -> Int {

@@ -135,6 +135,12 @@ test "agrees with a supervisor that ticks" (
       .filter(restart => restart.is_failed_start())
       .map(restart => restart.time())
     == failed_starts
+  expect timeline.recoveries == outages.map(away => Recovery {
+    outage: away,
+    failed_starts: failed_starts.count(time => away.from <= time < away.to),
+    back_at: times.first_where(time => time >= away.to and not failed_starts.has(time))
+      else panic("it's back"),
+  })
 }
 
 const level = Policy { ..doubling, base: 10, multiplier: 1 }
@@ -176,6 +182,19 @@ test "a listed crash that comes by the end of a life is the only one" {
   timeline = replay_outage(0, 11, [crash])
   expect timeline.crash_times() == [0, crash] and timeline.skipped() == 0
   expect timeline.downtime() == crash + 10
+}
+
+test "a restart that fails in a later outage doesn't bring the service back" {
+  outages: Outages = [
+    Outage { from: 0, to: 2 },
+    Outage { from: 8, to: 12 },
+    Outage { from: 20, to: 25 },
+  ]
+  timeline = replay(level, History { crashes: [], outages, life: 5 }, 1)
+  expect timeline.recoveries.map(found => (found.failed_starts, found.back_at, found.lag()))
+    == [(0, 25, 23), (1, 25, 13), (0, 25, 0)]
+  expect timeline.worst_lag() == 23
+  expect replay_list(level, [0], 1).worst_lag() is none
 }
 
 test "the backoff keeps growing through an outage" {
