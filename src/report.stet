@@ -1,11 +1,11 @@
-// The text of a replay: a comparison of the policies, and then the timeline of each.
+// The text of a replay: a comparison of the policies, and then the outages and timeline of each.
 import time
 import unicode { Align }
 import ./crash_loop { Status }
 import ./history { History }
 import ./policy { NamedPolicy }
 import ./policy_text
-import ./timeline { Timeline }
+import ./timeline { Restart, Timeline }
 import ./values { format_millis, refuse }
 
 const year_10000 = Moment.from_seconds(253_402_300_800)
@@ -15,13 +15,18 @@ pub fn render(policies: [NamedPolicy], history: History, seed: Int) -> Text uses
   claim if succeeds {
     result.ends_with(policies.flat_map(named => {
       replayed = timeline.replay(named.policy, history, seed)
-      title(named).bytes + timeline_table(replayed, history.origin).bytes
+      title(named).bytes
+        + outage_table(replayed, history.origin).bytes
+        + timeline_table(replayed, history.origin).bytes
     }))
   }
 
   claim if history.outages.is_empty() { succeeds }
 
-  var summary: List<List<Text>> = [["policy", "restarts", "skipped", "downtime", "crash-looping"]]
+  var figures: List<Text> = ["restarts", "skipped", "downtime"]
+  if not history.outages.is_empty() { figures.push("worst lag") }
+
+  var summary: List<List<Text>> = [["policy"] + figures + ["crash-looping"]]
   var timelines = ""
   for named in policies {
     replayed = timeline.replay(named.policy, history, seed) catch _ {
@@ -32,23 +37,32 @@ pub fn render(policies: [NamedPolicy], history: History, seed: Int) -> Text uses
 
     summary.push(summary_row(named.name, replayed, history.origin))
     timelines.add(title(named))
+    timelines.add(outage_table(replayed, history.origin))
     timelines.add(timeline_table(replayed, history.origin))
   }
 
-  unicode.format_table(summary, [:left, :right, :right, :right]) + timelines
+  unicode.format_table(summary, [Align.left] + List.filled(figures.size, Align.right)) + timelines
 }
 
 fn title(named: NamedPolicy) -> Text { "\n{named.name}: {policy_text.describe(named.policy)}\n" }
 
 fn summary_row(name: Str, replayed: Timeline, origin: Moment?) -> List<Text> {
-  declared = replayed.first_declared().map(ms => "declared at {format_time(ms, origin)}")
-  [
+  var row: List<Text> = [
     name,
     "{replayed.restarts.size}",
     "{replayed.skipped()}",
     format_millis(replayed.downtime()),
-    declared else "never",
   ]
+  if replayed.worst_lag() is some(lag) { row.push(format_millis(lag)) }
+
+  declared = replayed.first_declared().map(ms => "declared at {format_time(ms, origin)}")
+  row.push(declared else "never")
+  row
+}
+
+fn outage_table(replayed: Timeline, origin: Moment?) -> Text {
+  if replayed.recoveries.is_empty() { return "" }
+  unicode.format_table(outage_rows(replayed, origin), List.filled(6, Align.right)) + "\n"
 }
 
 fn timeline_table(replayed: Timeline, origin: Moment?) -> Text {
@@ -59,6 +73,31 @@ fn timeline_table(replayed: Timeline, origin: Moment?) -> Text {
 spec fn shows(rows: [List<Text>], row: Int, heading: Str, text: Str) -> Bool {
   0 < row < rows.size
     and any column, name in rows[0] { name == heading and rows[row].get(column) == text }
+}
+
+fn outage_rows(replayed: Timeline, origin: Moment?) -> List<List<Text>> {
+  claim result.size == 1 + replayed.recoveries.size
+  claim every at, recovery in replayed.recoveries {
+    shows(result, at + 1, "from", format_time(recovery.outage.from, origin))
+      and shows(result, at + 1, "to", format_time(recovery.outage.to, origin))
+      and shows(result, at + 1, "failed starts", "{recovery.failed_starts}")
+      and shows(result, at + 1, "back at", format_time(recovery.back_at, origin))
+      and shows(result, at + 1, "lag", format_millis(recovery.lag()))
+  }
+
+  var rows: List<List<Text>> = [["outage", "from", "to", "failed starts", "back at", "lag"]]
+  for at, recovery in replayed.recoveries {
+    rows.push([
+      "{at + 1}",
+      format_time(recovery.outage.from, origin),
+      format_time(recovery.outage.to, origin),
+      "{recovery.failed_starts}",
+      format_time(recovery.back_at, origin),
+      format_millis(recovery.lag()),
+    ])
+  }
+
+  rows
 }
 
 fn timeline_rows(replayed: Timeline, origin: Moment?) -> List<List<Text>> {
@@ -85,21 +124,22 @@ fn timeline_rows(replayed: Timeline, origin: Moment?) -> List<List<Text>> {
       format_millis(restart.delay),
       format_time(restart.time(), origin),
       "{verdict.in_window}",
-      remarks(verdict.status, restart.skipped),
+      remarks(verdict.status, restart),
     ])
   }
 
   rows
 }
 
-fn remarks(status: Status, skipped: Size) -> Text {
+fn remarks(status: Status, restart: Restart) -> Text {
   var parts: List<Text> = match status {
     :healthy => []
     :declared => ["CRASH-LOOPING"]
     :still_looping => ["still looping"]
   }
 
-  if skipped > 0 { parts.push("{skipped} skipped") }
+  if restart.skipped > 0 { parts.push("{restart.skipped} skipped") }
+  if restart.is_failed_start() { parts.push("failed start") }
   parts.join(", ")
 }
 

@@ -36,6 +36,25 @@ test "the policies are compared, and then each has its timeline" {
       """
 }
 
+test "with outages, the summary has the worst lag and each policy has a table of them" {
+  outages: List<Outage> = [Outage { from: 1000, to: 4000 }, Outage { from: 60_000, to: 60_001 }]
+  expect render([patient], History { crashes: [1200], outages, life: 500 }, 1) == """
+    policy   restarts  skipped  downtime  worst lag  crash-looping
+    patient         3        1      6.5s         2s  never
+
+    patient: base=1.5s multiplier=2 cap=1m jitter=0 burst=2 window=5s
+    outage         from           to  failed starts      back at     lag
+         1  0:00:01.000  0:00:04.000              1  0:00:06.000      2s
+         2  0:01:00.000  0:01:00.001              0  0:01:01.500  1.499s
+
+    #     crash at  n  backoff  delay   restart at  in window
+    1  0:00:01.000  0     1.5s   1.5s  0:00:02.500          1  1 skipped, failed start
+    2  0:00:03.000  1       3s     3s  0:00:06.000          2
+    3  0:01:00.000  0     1.5s   1.5s  0:01:01.500          1
+
+    """
+}
+
 test "a history of timestamps is shown as timestamps" {
   expect format_time(1500, time.parse("2026-02-28T23:59:59Z")) == "2026-03-01T00:00:00.500Z"
   expect format_time(999, time.parse("9999-12-31T23:59:59Z")) == "9999-12-31T23:59:59.999Z"
@@ -93,7 +112,10 @@ fn expect_row(line: Str, replayed: Timeline, at: Size, origin: Moment?) {
   expect line.contains("CRASH-LOOPING") == (verdict.status is :declared)
   expect line.contains("still looping") == (verdict.status is :still_looping)
   expect line.contains("skipped") == (restart.skipped > 0)
-  expect restart.skipped == 0 or line.ends_with(" {restart.skipped} skipped")
+  expect line.contains("failed start") == restart.is_failed_start()
+  expect line.ends_with(" failed start") == restart.is_failed_start()
+  expect restart.skipped == 0
+    or line.trim_suffix(", failed start").ends_with(" {restart.skipped} skipped")
 }
 
 // The first policy always has jitter, so that its backoffs and delays differ.
@@ -125,6 +147,52 @@ test "the printed report reads back as the timelines that were computed" (
     expect lines.size == 2 + replayed.restarts.size
     for at, line in lines[2..] { expect_row(line, replayed, at, origin) }
   }
+}
+
+type Small = Int where 0 <= it <= 50
+
+test "a printed report with outages reads back as the timeline that was computed" (
+  crashes: List<Small>,
+  one: (Small, Small),
+  others: List<(Small, Small)>,
+  start: Millis?,
+  seed: Int,
+) {
+  origin = start.map(ms => Moment.from_ms(ms))
+  outages = outage.merge((others + [one]).map(((from, extra)) => Outage {
+    from: 900 * from,
+    to: 900 * from + 70 * extra + 1,
+  }))
+
+  history = History {
+    crashes: crashes.map(crash => Millis(700 * crash)).sorted(),
+    outages,
+    life: 300,
+    origin,
+  }
+
+  jittery = NamedPolicy { name: "jittery", policy: Policy { ..eager.policy, jitter: 0.5 } }
+  replayed = timeline.replay(jittery.policy, history, seed)
+  text = render([jittery], history, seed)
+  sections = text.split_text("\n\n").map(section => section.lines())
+  expect sections.map(lines => lines.size) == [2, 2 + outages.size, 1 + replayed.restarts.size]
+
+  var worst_lag = 0
+  for at, line in sections[1][2..] {
+    cells = line.words().list()
+    recovery = replayed.recoveries[at]
+    expect cells[0].to_int() == at + 1
+    expect read_time(cells[1], origin) == outages[at].from
+    expect read_time(cells[2], origin) == outages[at].to
+    expect cells[3].to_int() == recovery.failed_starts
+    expect read_time(cells[4], origin) == recovery.back_at
+    expect read_length(cells[5]) == recovery.back_at - outages[at].to
+    worst_lag = max(worst_lag, recovery.back_at - outages[at].to)
+  }
+
+  summary = sections[0][1].words().list()
+  expect read_length(summary[3]) == replayed.downtime() and read_length(summary[4]) == worst_lag
+  for at, line in sections[2][1..] { expect_row(line, replayed, at, origin) }
 }
 
 test "a policy that would make too many failed starts is named" {
