@@ -1,8 +1,8 @@
-// A crash history, and how one is read from a list of times.
+// A crash history, and how one is read from a list of times, outages and settings.
 import time
-import ./outage { Outages }
+import ./outage { Outage, Outages }
 import ./policy { Millis }
-import ./values { refuse }
+import ./values { format_millis, refuse }
 
 // How long a start lasts in an outage.
 pub type Life = Millis where it >= 1
@@ -25,17 +25,28 @@ pub fn History.fixed_crashes(self) -> List<Millis> {
   (@crashes + @outages.map(outage => outage.from)).sorted()
 }
 
-// Reads times from the start, such as 90s, or else RFC 3339 timestamps. They can be in any order.
+pub fn History.describe(self) -> Text {
+  crashes = @crashes.size.with_noun("crash", "crashes")
+  if @outages.is_empty() { return crashes }
+  "{crashes}, {@outages.size.with_noun("outage", "outages")}, life={format_millis(@life)}"
+}
+
+fn is_setting(word: Str) -> Bool { word.has('=') }
+
+fn is_outage(word: Str) -> Bool { not is_setting(word) and word.contains("..") }
+
+fn is_crash(word: Str) -> Bool { not is_setting(word) and not is_outage(word) }
+
+// Reads crash times, outages such as 0s..10m, and settings. They can be in any order.
 pub fn read_list(words: [Text]) -> History {
-  claim if succeeds { result.crashes.size == words.size }
+  claim if succeeds { result.crashes.size == words.count(word => is_crash(word)) }
 
   // No crash is lost, repeated or moved.
-  claim if succeeds and result.origin is none {
-    is_permutation(result.crashes, words.map(word => values.read_millis("crash time", word)))
-  }
-
-  claim if succeeds and result.origin is some(origin) {
-    is_permutation(result.crashes, offsets(words, origin.ms()))
+  claim if succeeds {
+    is_permutation(
+      result.crashes,
+      read_crashes(words.filter(word => is_crash(word)), result.origin),
+    )
   }
 
   if words.first_where(word => word.has(',')) is some(unclear) {
@@ -45,40 +56,75 @@ pub fn read_list(words: [Text]) -> History {
     )
   }
 
-  if words.any(word => word.has(':')) { return read_timestamps(words) }
-  var crashes = List<Millis>()
-  for word in words { crashes.push(values.read_millis("crash time", word)) }
-  History { crashes: crashes.sorted() }
+  settings = values.read_assignments(words.filter(word => is_setting(word)), ["life"])
+  if 0 < settings.size == words.size {
+    refuse("give crash times or outages too, as in: replay 0s..10m 25m life=2s")
+  }
+
+  life = if settings.get("life") is some(text) { read_life(text) } else { default_life }
+  crash_words = words.filter(word => is_crash(word))
+  ends = words.filter(word => is_outage(word)).map(word => split_outage(word))
+  origin = find_origin(crash_words + ends.map(pair => pair.0) + ends.map(pair => pair.1))
+  crashes = read_crashes(crash_words, origin).sorted()
+  outages = ends.map(((from, to)) => read_outage(from, to, origin))
+  History { crashes, outages: outage.merge(outages), life, origin }
 }
 
-// How many milliseconds after `start` each of the timestamps is.
-pub spec fn offsets(words: [Text], start: Int) -> [Int] {
-  words.map(word => (time.parse(word)?.ms() else 0) - start)
+fn read_life(text: Str) -> Life {
+  Life.of(values.read_millis("life", text)) else refuse("life: it has to be at least 1ms")
 }
 
-fn read_timestamps(words: [Text]) -> History {
+fn split_outage(word: Str) -> (Text, Text) {
+  // Otherwise 0...5s would quietly end at half a second.
+  if word.contains("...") {
+    refuse("outage: '{word}' has more than two dots between its ends")
+  }
+
+  (from, to) = word.cut_text("..")
+  (from, to else panic("an outage has two dots"))
+}
+
+// Times count from the start, such as 90s, or else are all RFC 3339 timestamps. Returns the
+// earliest if they're timestamps.
+fn find_origin(words: [Text]) -> Moment? {
+  if not words.any(word => word.has(':')) { return none }
+  words.map(word => read_timestamp(word)).min().map(ms => Moment.from_ms(ms))
+}
+
+fn read_crashes(words: [Text], origin: Moment?) -> List<Millis> {
   claim if succeeds {
-    result.origin is some(origin) and is_permutation(result.crashes, offsets(words, origin.ms()))
+    result.size == words.size and every at, word in words { is_time(result[at], word, origin) }
   }
 
-  var times = List<Int>()
-  for at, word in words {
-    invariant times == offsets(words[..at], 0)
+  words.map(word => read_time(word, origin))
+}
 
-    moment = time.parse(word)
-      else refuse("crash time: '{word}' isn't a timestamp such as 2026-03-01T09:30:00Z")
-    times.push(moment.ms())
+fn read_outage(from: Str, to: Str, origin: Moment?) -> Outage {
+  claim if succeeds {
+    is_time(result.from, from, origin) and is_time(result.to, to, origin)
   }
 
-  first = times.min() else panic("one of the words looked like a timestamp")
-  var crashes = List<Millis>()
-  for at, ms in times {
-    invariant crashes.size == at
-    invariant every i in 0..at { crashes[i] == times[i] - first }
+  start = read_time(from, origin)
+  end = read_time(to, origin)
+  if start >= end { refuse("outage: '{from}..{to}' has to start before it ends") }
+  Outage { from: start, to: end }
+}
 
-    crashes.push(Millis.of(ms - first) else refuse("the crashes span more than 1000 years"))
-  }
+// Whether the word stands for the time that's this many milliseconds from the start.
+spec fn is_time(ms: Int, word: Str, origin: Moment?) -> Bool {
+  some(start) =
+    origin else return values.read_millis("crash time", word) returns read and read == ms
+  time.parse(word) is some(moment) and moment.ms() - start.ms() == ms
+}
 
-  prove crashes == offsets(words, first)
-  History { crashes: crashes.sorted(), origin: Moment.from_ms(first) }
+fn read_time(word: Str, origin: Moment?) -> Millis {
+  some(start) = origin else return values.read_millis("crash time", word)
+  Millis.of(read_timestamp(word) - start.ms()) else refuse("the crashes span more than 1000 years")
+}
+
+// Returns the milliseconds since 1970.
+fn read_timestamp(word: Str) -> Int {
+  moment = time.parse(word)
+    else refuse("crash time: '{word}' isn't a timestamp such as 2026-03-01T09:30:00Z")
+  moment.ms()
 }

@@ -1,4 +1,4 @@
-import ./values { Refusal, format_millis }
+import ./values { Refusal }
 
 test "times are sorted, and repeats are kept" {
   expect read_list(["1m", "0", "1.5s", "1500"]) == History { crashes: [0, 1500, 1500, 60_000] }
@@ -34,4 +34,60 @@ test "any list of timestamps is accepted, and read back in order" (
   expect history.crashes[0] == 0
   expect history.crashes.map(ms => history.origin.map(start => start.ms() + ms))
     == times.sorted().map(ms => some(Int(ms)))
+}
+
+test "outages and a life can stand anywhere among the crashes" {
+  expect read_list(["9s..12s", "1m", "life=2s", "1.5s..9000", "5s"])
+    == History { crashes: [5000, 60_000], outages: [Outage { from: 1500, to: 12_000 }], life: 2000 }
+}
+
+test "an outage's timestamps count from the earliest in the list" {
+  words: List<Text> = ["2026-03-01T09:30:05Z", "2026-03-01T10:30:00+01:00..2026-03-01T09:30:02.5Z"]
+  expect read_list(words) == History {
+    crashes: [5000],
+    outages: [Outage { from: 0, to: 2500 }],
+    origin: time.parse("2026-03-01T09:30:00Z"),
+  }
+}
+
+table BadList | line: Str                                    | message: Str {
+  empty       | "5s..5000"                                   | "outage: '5s..5000' has to start before it ends"
+  backward    | "2026-03-01T09:30:01Z..2026-03-01T09:30:00Z" | "has to start before it ends"
+  too_brief   | "2026-03-01T09:30:00.0001Z..2026-03-01T09:30:00.0009Z" | "has to start before it ends"
+  no_start    | "..5s"                                       | "'' isn't a whole number of milliseconds"
+  no_end      | "5s.."                                       | "'' isn't a whole number of milliseconds"
+  three_ends  | "1..2..3"                                    | "'2..3' isn't a whole number of milliseconds"
+  three_dots  | "0...5s"                                     | "outage: '0...5s' has more than two dots"
+  fraction    | "0..1.5ms"                                   | "'1.5ms' isn't a whole number of milliseconds"
+  negative    | "-1s..5s"                                    | "'-1s' isn't between 0 and 1000 years"
+  too_late    | "0..1001y"                                   | "'1001y' isn't between 0 and 1000 years"
+  too_long    | "1000-01-01T00:00:00Z..2026-01-01T00:00:00Z" | "span more than 1000 years"
+  mixed_ends  | "5s..2026-03-01T09:30:00Z"                   | "'5s' isn't a timestamp"
+  mixed_list  | "0s..5s 2026-03-01T09:30:00Z"                | "'0s' isn't a timestamp"
+  no_life     | "5s life=0"                                  | "life: it has to be at least 1ms"
+  bad_life    | "0s..5s life=1:00"                           | "life: '1:00' isn't a whole number of milliseconds"
+  two_lives   | "life=1s 0s..5s life=1s"                     | "life is given twice"
+  unknown     | "0s..5s gap=1s"                              | "'gap' isn't one of these settings"
+  life_alone  | "life=2s"                                    | "give crash times or outages too"
+}
+
+test "a bad outage or setting is refused, with the reason" {
+  bad = each(BadList.all)
+  message = read_list(bad.line.words().map(word => Text(word))).describe() catch e { e.message }
+  expect message.contains(bad.message)
+}
+
+test "any outage is accepted, as times or as timestamps" (one: Millis, other: Millis, life: Life) {
+  from = min(one, other)
+  to = max(one, other)
+  if from == to { return }
+
+  expect read_list(["{format_millis(from)}..{format_millis(to)}", "life={format_millis(life)}"])
+    == History { crashes: [], outages: [Outage { from, to }], life }
+  stamps = [from, to].map(ms => time.format_ms(Moment.from_ms(ms)))
+  expect read_list([stamps.join("..")]) == History {
+    crashes: [],
+    outages: [Outage { from: 0, to: to - from }],
+    origin: Moment.from_ms(from),
+  }
 }

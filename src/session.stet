@@ -110,7 +110,7 @@ pub fn Session.replay(edit self, words: [Text]) -> Text uses nothing {
 fn report_on(source: Source, policies: [NamedPolicy], seed: Int) -> Text uses nothing {
   match source {
     :recorded(crashes) => {
-      heading = "{crashes.crashes.size.with_noun("crash", "crashes")}, seed {seed}"
+      heading = "{crashes.describe()}, seed {seed}"
       "{heading}\n\n{report.render(policies, crashes, seed)}"
     }
     :generated(pattern) => {

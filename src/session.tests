@@ -69,3 +69,18 @@ test "replaying again takes the last crashes that were accepted, and the policie
   fresh.define("b", defaults)
   expect used.replay([]) == fresh.replay(["0s", "9s"])
 }
+
+test "replaying again repeats the outages and settings, and a new list doesn't" {
+  var session = with_policies(["a"])
+  first = session.replay(["0s..9s", "life=2s"])
+  expect session.replay(["life=3s"]) fails Refusal { .. }
+  expect session.replay([]) == first
+  expect session.replay(["0s..9s"]).starts_with("0 crashes, 1 outage, life=1s, seed 1\n")
+}
+
+test "a pattern takes no outage and none of a list's settings" {
+  var session = with_policies(["a"])
+  word = each("life=2s", "join=2s", "0s..5s")
+  expect session.replay(["steady", word]) fails Refusal { .. }
+  expect session.replay([word, "steady"]) fails Refusal { .. }
+}

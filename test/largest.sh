@@ -1,5 +1,5 @@
 #!/bin/sh
-# Runs the largest patterns, and a list of a million times, through the built program.
+# Runs the largest patterns and outages, and a list of a million times, through the built program.
 set -eu
 
 # Expects the last line of the script's output to match the pattern, ignoring the columns' padding.
@@ -28,3 +28,27 @@ expect_last_line "24076 7993944:00:00.000 24075 $delay $delay 8001780:19:54.320 
 # The times come in reverse order, and all but the first fall in one delay.
 { echo 'policy a base=1h cap=1h'; printf 'replay '; seq 999999 -1 0 | tr '\n' ' '; } > script
 expect_last_line '1 0:00:00.000 0 1h 1h 1:00:00.000 1 999999 skipped'
+
+# A million failed starts are allowed, in two outages together, and one more is refused.
+cat > script <<'END'
+policy spin base=0
+replay 0..600s 1000s..1400s life=1ms
+END
+expect_last_line '1000002 0:23:20.000 400000 0s 0s 0:23:20.000 300000 still looping'
+test "$(grep -c 'failed start$' out)" = 1000000
+
+# Expects the script to stop at its replay, naming the policy spin, with no part of a report.
+expect_too_many() {
+  code=0
+  "$PROGRAM" < script > out 2> err || code=$?
+  test "$code" = 1
+  grep -q 'policy spin would make over 1,000,000 failed starts' err
+  test "$(grep -vc ': base=' out)" = 0
+}
+
+printf 'policy spin base=0\nreplay 0..600s 1000s..1400001 life=1ms\n' > script
+expect_too_many
+printf 'policy calm base=1h cap=1h\npolicy spin base=0\nreplay 0s..1h life=1ms\n' > script
+expect_too_many
+printf 'policy spin base=0\nreplay 0..1000y life=1ms\n' > script
+expect_too_many
