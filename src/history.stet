@@ -12,6 +12,7 @@ const default_life = 1000
 // Times are counted from `origin` if they were given as timestamps.
 pub data History {
   crashes: List<Millis>,
+  joined: Size = 0,  // how many more crashes were listed, which `join` replaced by outages
   outages: Outages = [],
   life: Life = default_life,
   origin: Moment? = none,
@@ -25,10 +26,26 @@ pub fn History.fixed_crashes(self) -> List<Millis> {
   (@crashes + @outages.map(outage => outage.from)).sorted()
 }
 
+// Replaces each run of crashes that are at most `gap` apart by an outage.
+fn History.join_runs(edit self, gap: Millis) {
+  claim @crashes.size + @joined == (old @crashes).size + old @joined
+
+  runs = outage.find_runs(@crashes, gap)
+
+  // A run's last crash is at its outage's end, and so a millisecond past what that includes.
+  kept = @crashes.filter(
+    crash => not outage.includes(runs, crash) and not outage.includes(runs, crash - 1)
+  )
+  @joined += @crashes.size - kept.size
+  @crashes = kept
+  @outages = outage.merge(@outages + runs)
+}
+
 pub fn History.describe(self) -> Text {
-  crashes = @crashes.size.with_noun("crash", "crashes")
-  if @outages.is_empty() { return crashes }
-  "{crashes}, {@outages.size.with_noun("outage", "outages")}, life={format_millis(@life)}"
+  var text = (@crashes.size + @joined).with_noun("crash", "crashes")
+  if @joined > 0 { text.add(" ({@joined.with_commas()} joined)") }
+  if @outages.is_empty() { return text }
+  "{text}, {@outages.size.with_noun("outage", "outages")}, life={format_millis(@life)}"
 }
 
 fn is_setting(word: Str) -> Bool { word.has('=') }
@@ -39,10 +56,12 @@ fn is_crash(word: Str) -> Bool { not is_setting(word) and not is_outage(word) }
 
 // Reads crash times, outages such as 0s..10m, and settings. They can be in any order.
 pub fn read_list(words: [Text]) -> History {
-  claim if succeeds { result.crashes.size == words.count(word => is_crash(word)) }
+  claim if succeeds {
+    result.crashes.size + result.joined == words.count(word => is_crash(word))
+  }
 
   // No crash is lost, repeated or moved.
-  claim if succeeds {
+  claim if succeeds and result.joined == 0 {
     is_permutation(
       result.crashes,
       read_crashes(words.filter(word => is_crash(word)), result.origin),
@@ -56,7 +75,7 @@ pub fn read_list(words: [Text]) -> History {
     )
   }
 
-  settings = values.read_assignments(words.filter(word => is_setting(word)), ["life"])
+  settings = values.read_assignments(words.filter(word => is_setting(word)), ["life", "join"])
   if 0 < settings.size == words.size {
     refuse("give crash times or outages too, as in: replay 0s..10m 25m life=2s")
   }
@@ -67,7 +86,9 @@ pub fn read_list(words: [Text]) -> History {
   origin = find_origin(crash_words + ends.map(pair => pair.0) + ends.map(pair => pair.1))
   crashes = read_crashes(crash_words, origin).sorted()
   outages = ends.map(((from, to)) => read_outage(from, to, origin))
-  History { crashes, outages: outage.merge(outages), life, origin }
+  var history = History { crashes, outages: outage.merge(outages), life, origin }
+  if settings.get("join") is some(text) { history.join_runs(values.read_millis("join", text)) }
+  history
 }
 
 fn read_life(text: Str) -> Life {

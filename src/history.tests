@@ -68,6 +68,9 @@ table BadList | line: Str                                    | message: Str {
   bad_life    | "0s..5s life=1:00"                           | "life: '1:00' isn't a whole number of milliseconds"
   two_lives   | "life=1s 0s..5s life=1s"                     | "life is given twice"
   unknown     | "0s..5s gap=1s"                              | "'gap' isn't one of these settings"
+  bad_join    | "0s 1s join=-1s"                             | "join: '-1s' isn't between 0 and 1000 years"
+  two_joins   | "join=1s 0s join=2s"                         | "join is given twice"
+  both_alone  | "join=1s life=2s"                            | "give crash times or outages too"
   life_alone  | "life=2s"                                    | "give crash times or outages too"
 }
 
@@ -90,4 +93,47 @@ test "any outage is accepted, as times or as timestamps" (one: Millis, other: Mi
     outages: [Outage { from: 0, to: to - from }],
     origin: Moment.from_ms(from),
   }
+}
+
+test "a run of crashes becomes an outage, unless it's all at one instant" {
+  history = read_list(["9", "join=3", "0", "3", "5", "5", "9", "13", "14", "0"])
+  expect history == History {
+    crashes: [9, 9],
+    joined: 7,
+    outages: [Outage { from: 0, to: 5 }, Outage { from: 13, to: 14 }],
+  }
+
+  expect history.describe() == "9 crashes (7 joined), 2 outages, life=1s"
+  expect read_list(["0", "0", "1", "join=0"]) == History { crashes: [0, 0, 1] }
+}
+
+test "a run is merged with the outages that it touches, but their ends join no crash" {
+  expect read_list(["10..20", "9", "20", "22", "15", "join=2"])
+    == History { crashes: [9, 15], joined: 2, outages: [Outage { from: 10, to: 22 }] }
+}
+
+type Tiny = Int where 0 <= it <= 6
+
+test "join agrees with taking the runs one at a time" (gaps: List<Tiny>, join: Tiny) {
+  var runs = List<List<Millis>>(), words: List<Text> = ["0", "join={join}"], now = 0
+  runs.push([0])
+  for gap in gaps {
+    now += gap
+    words.push("{now}")
+    if gap > join { runs.push([]) }
+    runs[runs.size - 1].push(now)
+  }
+
+  var expected = History { crashes: [] }
+  for run in runs {
+    last = run[run.size - 1]
+    if run[0] == last {
+      expected.crashes = expected.crashes + run
+    } else {
+      expected.outages = expected.outages + [Outage { from: run[0], to: last }]
+      expected.joined += run.size
+    }
+  }
+
+  expect read_list(words.reversed()) == expected
 }

@@ -249,6 +249,60 @@ test "a long delay can pass over an outage" with scenarios {
   })
 }
 
+test "join finds an outage among timestamps" with scenarios {
+  script = """
+    policy web
+    replay 2026-03-01T09:30:00Z 2026-03-01T09:30:03Z 2026-03-01T09:30:07Z 2026-03-01T09:45:00Z 2026-03-01T10:00:00Z..2026-03-01T10:00:02Z join=4s life=2s
+    """
+  output = """
+    web: base=1s multiplier=2 cap=1m jitter=0 burst=5 window=5m
+    4 crashes (3 joined), 2 outages, life=2s, seed 1
+
+    policy  restarts  skipped  downtime  worst lag  crash-looping
+    web            6        0       17s         4s  never
+
+    web: base=1s multiplier=2 cap=1m jitter=0 burst=5 window=5m
+    outage                      from                        to  failed starts                   back at  lag
+         1  2026-03-01T09:30:00.000Z  2026-03-01T09:30:07.000Z              2  2026-03-01T09:30:11.000Z   4s
+         2  2026-03-01T10:00:00.000Z  2026-03-01T10:00:02.000Z              1  2026-03-01T10:00:05.000Z   3s
+
+    #                  crash at  n  backoff  delay                restart at  in window
+    1  2026-03-01T09:30:00.000Z  0       1s     1s  2026-03-01T09:30:01.000Z          1  failed start
+    2  2026-03-01T09:30:03.000Z  1       2s     2s  2026-03-01T09:30:05.000Z          2  failed start
+    3  2026-03-01T09:30:07.000Z  2       4s     4s  2026-03-01T09:30:11.000Z          3
+    4  2026-03-01T09:45:00.000Z  0       1s     1s  2026-03-01T09:45:01.000Z          1
+    5  2026-03-01T10:00:00.000Z  0       1s     1s  2026-03-01T10:00:01.000Z          1  failed start
+    6  2026-03-01T10:00:03.000Z  1       2s     2s  2026-03-01T10:00:05.000Z          2
+
+    """
+  with_tool(() => {
+    expect run_script(script) == CommandResult { stdout: output }
+  })
+}
+
+test "settings change nothing if there's no outage" with scenarios {
+  script = """
+    policy web
+    replay 0s 0s 10s join=5s life=2s
+    """
+  output = """
+    web: base=1s multiplier=2 cap=1m jitter=0 burst=5 window=5m
+    3 crashes, seed 1
+
+    policy  restarts  skipped  downtime  crash-looping
+    web            2        1        3s  never
+
+    web: base=1s multiplier=2 cap=1m jitter=0 burst=5 window=5m
+    #     crash at  n  backoff  delay   restart at  in window
+    1  0:00:00.000  0       1s     1s  0:00:01.000          1  1 skipped
+    2  0:00:10.000  1       2s     2s  0:00:12.000          2
+
+    """
+  with_tool(() => {
+    expect run_script(script) == CommandResult { stdout: output }
+  })
+}
+
 test "an empty outage is refused" with scenarios {
   with_tool(() => {
     expect run_script("policy web\nreplay 10s..10s\n") == CommandResult {

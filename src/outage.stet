@@ -33,3 +33,26 @@ pub fn merge(outages: [Outage]) -> Outages {
 
   merged
 }
+
+// Returns an outage from the first to the last of each run of crashes that are at most `gap` apart.
+// A run that's all at one instant has none.
+pub fn find_runs(crashes: [Millis], gap: Millis) -> Outages {
+  require crashes.is_sorted()
+  claim every time: Int { is_covered(result, time) == is_in_run(crashes, gap, time) }
+
+  var links = List<Outage>()
+  for at in 1..crashes.size {
+    if 0 < crashes[at] - crashes[at - 1] <= gap {
+      links.push(Outage { from: crashes[at - 1], to: crashes[at] })
+    }
+  }
+
+  merge(links)
+}
+
+// Whether the time falls between two crashes in a row that are at most `gap` apart.
+pub spec fn is_in_run(crashes: [Millis], gap: Int, time: Int) -> Bool {
+  any at in 1..crashes.size {
+    crashes[at - 1] <= time < crashes[at] and crashes[at] - crashes[at - 1] <= gap
+  }
+}

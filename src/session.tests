@@ -72,7 +72,8 @@ test "replaying again takes the last crashes that were accepted, and the policie
 
 test "replaying again repeats the outages and settings, and a new list doesn't" {
   var session = with_policies(["a"])
-  first = session.replay(["0s..9s", "life=2s"])
+  first = session.replay(["0s..9s", "life=2s", "1m", "62s", "join=2s"])
+  expect first.starts_with("2 crashes (2 joined), 2 outages, life=2s, seed 1\n")
   expect session.replay(["life=3s"]) fails Refusal { .. }
   expect session.replay([]) == first
   expect session.replay(["0s..9s"]).starts_with("0 crashes, 1 outage, life=1s, seed 1\n")

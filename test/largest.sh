@@ -52,3 +52,9 @@ printf 'policy calm base=1h cap=1h\npolicy spin base=0\nreplay 0s..1h life=1ms\n
 expect_too_many
 printf 'policy spin base=0\nreplay 0..1000y life=1ms\n' > script
 expect_too_many
+
+# A million crashes are joined in pairs, and one restart ends all of those outages.
+echo 'policy a base=1d cap=1d' > script
+{ echo 'replay join=1'; seq 0 4 1999999; seq 1 4 1999999; } | tr '\n' ' ' >> script
+expect_last_line '1 0:00:00.000 0 1d 1d 24:00:00.000 1 499999 skipped'
+grep -qx '1,000,000 crashes (1,000,000 joined), 500,000 outages, life=1s, seed 1' out
