@@ -388,6 +388,25 @@ test "no time with grouped digits or a decimal comma is replayed" (ms: Millis) w
   })
 }
 
+test "a number with a comma is refused in an outage or a setting too" with scenarios {
+  time = each("61,500", "1,000,000ms", "1,5s")
+  word = each("0..{time}", "{time}..1h", "{time}..{time}", "life={time}", "join={time}")
+  with_tool(() => {
+    result = run_script("policy a\nreplay 0s..5s {word}\n")
+    expect result.exit_code == 1 and result.stderr.contains("'{word}' could be one time")
+  })
+}
+
+test "commas part outages and settings as spaces do" with scenarios {
+  list =
+    each("0..100,200..300", "0,5000..9000", "1,5..9", "0..5,10s..20s,1m", "5,life=2,0..9,join=3s")
+  with_tool(() => {
+    spaced = run_script("policy a\nreplay {list.replace(",", " ")}\n")
+    expect spaced.exit_code == 0
+    expect run_script("policy a\nreplay {list}\n") == spaced
+  })
+}
+
 test "commas part any list that can't be one number" (times: List<Millis>) with scenarios {
   plain = ["0"] + times.map(ms => "{ms}")
   with_units = ["1ms"] + times.map(ms => "{ms}ms")

@@ -78,14 +78,27 @@ const digits = ascii_set("0123456789")
 
 // What could be one number, such as 61,500 or 1,5s, is left whole, so that it's refused.
 fn split_at_commas(text: Str) -> List<Str> {
+  if text.has(',') and outer_values(text).any(could_be_one_number) { return [text] }
+  text.split(',').list()
+}
+
+// Returns the text, or the values that stand first and last in it if it has outages or a list's
+// settings. A comma between those has to part two words, as in 0..100,200..300.
+fn outer_values(text: Str) -> List<Text> {
+  pieces =
+    text.replace("life=", "..").replace("join=", "..").split_text("..").map(part => Text(part))
+  [pieces[0], pieces[pieces.size - 1]]
+}
+
+fn could_be_one_number(text: Text) -> Bool {
   parts = text.split(',').list()
-  if parts.size == 1 or not parts[..parts.size - 1].all(is_digits) { return parts }
+  if parts.size == 1 or not parts[..parts.size - 1].all(is_digits) { return false }
 
   is_grouped = parts[0].size <= 3
     and not parts[0].starts_with("0")
     and parts[1..].all(part => part.bytes.skip(0, digits) == 3)
   is_decimal = parts.size == 2 and 0 < parts[1].bytes.skip(0, digits) < parts[1].size
-  if is_grouped or is_decimal { [text] } else { parts }
+  is_grouped or is_decimal
 }
 
 fn is_digits(text: Str) -> Bool { 0 < text.size == text.bytes.skip(0, digits) }
