@@ -47,18 +47,70 @@ terminal opens in your pager.
 | `pick`, `pick NAME...` | Picks the policies to compare, from a menu or by name |
 | `replay 0s 5s 1m30s` | Replays crashes at these times |
 | `replay 2026-03-01T09:30:00Z 2026-03-01T09:30:12Z` | The same with RFC 3339 timestamps |
+| `replay 0s..10m 25m life=1s` | Replays outages, among any crashes |
+| `replay 0s 3s 7s 25m join=5s` | Finds outages in a recorded history, and replays them |
 | `replay steady count=20 gap=10s` | Replays evenly spaced crashes |
 | `replay random count=20 gap=10s` | Replays crashes whose gaps are from 0 to twice `gap` |
 | `replay bursts count=20 gap=10s size=5 pause=10m` | Replays bursts of `size` crashes |
-| `replay` | Replays the last crashes again |
+| `replay` | Replays the last crashes, outages and settings again |
 | `seed`, `seed 42` | Shows or sets the seed, which starts at 1 |
 | `help`, `quit` | |
 
-Any `SETTING=VALUE` can be left out, and the values shown are the defaults. A time is written as
-`250ms`, `1.5s` or `1h30m`, and a plain number is milliseconds. Commands can be piped in too, and then
-the first mistake ends the run with exit code 1:
+Any `SETTING=VALUE` can be left out, and the values shown are the defaults, except that nothing is
+joined without `join`. A time is written as `250ms`, `1.5s` or `1h30m`, and a plain number is
+milliseconds. Ctrl-C while a replay is being computed ends the shell, and the policies are lost.
+
+Commands can be piped in too, and then the first mistake ends the run with exit code 1:
 
     printf 'policy web jitter=0.1\nreplay random count=50\n' | tmp/main
+
+Piped times have to be on the `replay` line. If a file has a column of them, put it there like this:
+
+    { echo 'policy web'; printf 'replay '; tr '\r\n' '  ' < crashes.txt; } | tmp/main
+
+## Outages
+
+In an outage, such as when a dependency is away, the service dies after each start. So when it crashes
+depends on the policy, which a list of fixed times can't show. Write an outage as `FROM..TO`:
+
+    policy patient base=4s burst=3 window=1m
+    replay 0s..14s 5m life=2s
+
+The replay prints:
+
+    1 crash, 1 outage, life=2s, seed 1
+
+    policy   restarts  skipped  downtime  worst lag  crash-looping
+    patient         3        0       18s         0s  never
+
+    patient: base=4s multiplier=2 cap=1m jitter=0 burst=3 window=1m
+    outage         from           to  failed starts      back at  lag
+         1  0:00:00.000  0:00:14.000              1  0:00:14.000   0s
+
+    #     crash at  n  backoff  delay   restart at  in window
+    1  0:00:00.000  0       4s     4s  0:00:04.000          1  failed start
+    2  0:00:06.000  1       8s     8s  0:00:14.000          2
+    3  0:05:00.000  0       4s     4s  0:05:04.000          1
+
+- An outage includes FROM but not TO. Each is a time or a timestamp, and FROM must be before TO. Outages
+  that overlap or touch become one.
+- FROM acts as a listed crash, and is skipped if the service is down.
+- A restart in an outage is a *failed start*. It crashes `life` later, even if the outage is over by
+  then. If a listed crash comes sooner, or at that moment, only the listed one happens. The supervisor
+  can't tell these crashes from others, so n, delays, jitter and marks follow the same rules.
+- A failed start serves nobody, so its time until it crashes counts as downtime, along with the delays.
+- The service is *back at* the first restart, at or after TO, that isn't a failed start. The *lag* is
+  from TO until then, and the summary has the worst one.
+- If a policy would make over 1,000,000 failed starts, the replay is refused, and that policy is named.
+
+A list takes two settings. Each may stand anywhere in it, once, and patterns take neither.
+- `life=TIME` is how long a start lasts in an outage: 1s by default, and at least 1ms.
+- `join=TIME` replaces each run of listed crashes, each at most TIME after the one before, by an outage
+  from its first to its last. A run that's all at one instant stays as it is. The report's first line
+  says how many crashes were joined, as in `5 crashes (3 joined), 2 outages, life=2s, seed 1`.
+
+`join` can only estimate when an outage ended. A history shows the last crash, and not when the cause
+went away, which may have been any time up to the next start. If you know when, write `FROM..TO`.
 
 ## What's proved
 

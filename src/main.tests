@@ -303,6 +303,13 @@ test "settings change nothing if there's no outage" with scenarios {
   })
 }
 
+test "a fast policy loops 21 seconds into an outage, and is down throughout" with scenarios {
+  with_tool(() => {
+    script = "policy a base=100ms multiplier=1 burst=10 window=1m\nreplay 0s..10m life=2s\n"
+    expect run_script(script).stdout.contains("10m0.7s      700ms  declared at 0:00:21.100\n")
+  })
+}
+
 test "an empty outage is refused" with scenarios {
   with_tool(() => {
     expect run_script("policy web\nreplay 10s..10s\n") == CommandResult {
@@ -433,6 +440,7 @@ test "empty input, help and a wrong argument" with scenarios {
     expect run_script("") == CommandResult {}
     expect run_script("policies") == CommandResult { stdout: "no policies yet\n" }
     expect run_script("help").stdout.contains("replay bursts")
+    expect run_script("help").stdout.contains("can only estimate when an outage ended")
     expect run_command("--help").stdout.contains("usage")
     expect run_command("extra").exit_code == 2
   })

@@ -14,11 +14,15 @@ const help = """
   pick [NAME...]       pick the policies to compare, from a menu or by name
   replay TIME...       replay crashes at times such as 0s 5s 1m30s, or at
                        timestamps such as 2026-03-01T09:30:00Z
+  replay FROM..TO... life=1s
+                       replay outages such as 0s..10m, with any crash times
+  replay TIME... join=TIME
+                       find outages in a recorded history, and replay them
   replay steady count=20 gap=10s
   replay random count=20 gap=10s
   replay bursts count=20 gap=10s size=5 pause=10m
                        replay a generated pattern
-  replay               replay the last crashes again
+  replay               replay the last crashes, outages and settings again
   seed [NUMBER]        show or set the seed for jitter and random patterns
   help                 show this
   quit                 leave
@@ -27,6 +31,19 @@ const help = """
   and a plain number is milliseconds. In a timeline, n is the number of
   consecutive failures before the crash, backoff is the delay before jitter,
   and a crash is skipped if the service was already down.
+
+  An outage includes FROM but not TO, and FROM acts as a listed crash. A restart
+  in an outage is a failed start: it crashes `life` later, or at a listed crash
+  if that's sooner, and counts as downtime until then. The service is back at
+  the first restart from TO on that isn't a failed start, and the lag is from TO
+  until then. A replay is refused if a policy would make over 1,000,000 failed
+  starts. Outages that overlap or touch become one.
+
+  `join` replaces each run of crashes, each at most TIME after the one before,
+  by an outage from its first to its last, unless they're all at one instant. It
+  can only estimate when an outage ended, since a history shows the last crash
+  and not when the cause went away. `life` (at least 1ms) and `join` can each
+  stand anywhere in a list, once, and patterns take neither.
 
   """
 
