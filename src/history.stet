@@ -7,14 +7,12 @@ import ./values { format_millis, refuse }
 // How long a start lasts in an outage.
 pub type Life = Millis where it >= 1
 
-const default_life = 1000
-
 // Times are counted from `origin` if they were given as timestamps.
 pub data History {
   crashes: List<Millis>,
   joined: Size = 0,  // how many more crashes were listed, which `join` replaced by outages
   outages: Outages = [],
-  life: Life = default_life,
+  life: Life = 1000,
   origin: Moment? = none,
 } where crashes.is_sorted()
 
@@ -62,10 +60,7 @@ pub fn read_list(words: [Text]) -> History {
 
   // No crash is lost, repeated or moved.
   claim if succeeds and result.joined == 0 {
-    is_permutation(
-      result.crashes,
-      read_crashes(words.filter(word => is_crash(word)), result.origin),
-    )
+    is_permutation(result.crashes, listed_crashes(words, result.origin))
   }
 
   if words.first_where(word => word.has(',')) is some(unclear) {
@@ -80,62 +75,70 @@ pub fn read_list(words: [Text]) -> History {
     refuse("give crash times or outages too, as in: replay 0s..10m 25m life=2s")
   }
 
-  life = if settings.get("life") is some(text) { read_life(text) } else { default_life }
-  crash_words = words.filter(word => is_crash(word))
-  ends = words.filter(word => is_outage(word)).map(word => split_outage(word))
-  origin = find_origin(crash_words + ends.map(pair => pair.0) + ends.map(pair => pair.1))
-  crashes = read_crashes(crash_words, origin).sorted()
-  outages = ends.map(((from, to)) => read_outage(from, to, origin))
-  var history = History { crashes, outages: outage.merge(outages), life, origin }
+  var history = read_entries(words)
+  if settings.get("life") is some(text) { history.life = read_life(text) }
   if settings.get("join") is some(text) { history.join_runs(values.read_millis("join", text)) }
   history
+}
+
+// Reads the words that aren't settings.
+fn read_entries(words: [Text]) -> History {
+  claim if succeeds {
+    result.joined == 0 and is_permutation(result.crashes, listed_crashes(words, result.origin))
+  }
+
+  origin = find_origin(words)
+  var crashes = List<Millis>(), outages = List<Outage>()
+  for word in words {
+    if is_crash(word) {
+      crashes.push(read_time(word, origin))
+    } else if is_outage(word) {
+      outages.push(read_outage(word, origin))
+    }
+  }
+
+  History { crashes: crashes.sorted(), outages: outage.merge(outages), origin }
 }
 
 fn read_life(text: Str) -> Life {
   Life.of(values.read_millis("life", text)) else refuse("life: it has to be at least 1ms")
 }
 
-fn split_outage(word: Str) -> (Text, Text) {
+// Times count from the start, such as 90s, or else are all RFC 3339 timestamps. Returns the
+// earliest if they're timestamps.
+fn find_origin(words: [Text]) -> Moment? {
+  if not words.any(word => word.has(':') and not is_setting(word)) { return none }
+
+  var earliest = Int.max_value()
+  for word in words {
+    if is_setting(word) { continue }
+    for stamp in word.split_text("..") { earliest = min(earliest, read_timestamp(stamp)) }
+  }
+
+  Moment.from_ms(earliest)
+}
+
+fn read_outage(word: Str, origin: Moment?) -> Outage {
   // Otherwise 0...5s would quietly end at half a second.
   if word.contains("...") {
     refuse("outage: '{word}' has more than two dots between its ends")
   }
 
-  (from, to) = word.cut_text("..")
-  (from, to else panic("an outage has two dots"))
+  (first, some(second)) = word.cut_text("..") else panic("an outage has two dots")
+  from = read_time(first, origin)
+  to = read_time(second, origin)
+  if from >= to { refuse("outage: '{word}' has to start before it ends") }
+  Outage { from, to }
 }
 
-// Times count from the start, such as 90s, or else are all RFC 3339 timestamps. Returns the
-// earliest if they're timestamps.
-fn find_origin(words: [Text]) -> Moment? {
-  if not words.any(word => word.has(':')) { return none }
-  words.map(word => read_timestamp(word)).min().map(ms => Moment.from_ms(ms))
+// How many milliseconds from the start the word stands for, if it's a time.
+spec fn offset(word: Str, origin: Moment?) -> Int {
+  some(start) = origin else return values.read_millis("crash time", word) catch _ { 0 }
+  (time.parse(word)?.ms() else 0) - start.ms()
 }
 
-fn read_crashes(words: [Text], origin: Moment?) -> List<Millis> {
-  claim if succeeds {
-    result.size == words.size and every at, word in words { is_time(result[at], word, origin) }
-  }
-
-  words.map(word => read_time(word, origin))
-}
-
-fn read_outage(from: Str, to: Str, origin: Moment?) -> Outage {
-  claim if succeeds {
-    is_time(result.from, from, origin) and is_time(result.to, to, origin)
-  }
-
-  start = read_time(from, origin)
-  end = read_time(to, origin)
-  if start >= end { refuse("outage: '{from}..{to}' has to start before it ends") }
-  Outage { from: start, to: end }
-}
-
-// Whether the word stands for the time that's this many milliseconds from the start.
-spec fn is_time(ms: Int, word: Str, origin: Moment?) -> Bool {
-  some(start) =
-    origin else return values.read_millis("crash time", word) returns read and read == ms
-  time.parse(word) is some(moment) and moment.ms() - start.ms() == ms
+spec fn listed_crashes(words: [Text], origin: Moment?) -> [Int] {
+  words.filter(word => is_crash(word)).map(word => offset(word, origin))
 }
 
 fn read_time(word: Str, origin: Moment?) -> Millis {
