@@ -27,10 +27,26 @@ pub fn History.fixed_crashes(self) -> List<Millis> {
 // Replaces each run of crashes that are at most `gap` apart by an outage.
 fn History.join_runs(edit self, gap: Millis) {
   claim @crashes.size + @joined == (old @crashes).size + old @joined
+  claim @life == old @life and @origin == old @origin
+  claim every time: Int {
+    outage.is_covered(@outages, time)
+      == (outage.is_covered(old @outages, time) or outage.is_in_run(old @crashes, gap, time))
+  }
+
+  // A crash stays if and only if there's none within `gap` of it, other than at the same instant.
+  claim @crashes
+    == (old @crashes).filter(crash => not outage.has_neighbor(old @crashes, gap, crash))
 
   runs = outage.find_runs(@crashes, gap)
 
   // A run's last crash is at its outage's end, and so a millisecond past what that includes.
+  prove every crash in @crashes {
+    outage.has_neighbor(@crashes, gap, crash)
+      == (outage.is_in_run(@crashes, gap, crash) or outage.is_in_run(@crashes, gap, crash - 1))
+  } by {
+    outage.neighbors_make_runs(@crashes, gap, crash)
+  }
+
   kept = @crashes.filter(
     crash => not outage.includes(runs, crash) and not outage.includes(runs, crash - 1)
   )
@@ -87,9 +103,21 @@ fn read_entries(words: [Text]) -> History {
     result.joined == 0 and is_permutation(result.crashes, listed_crashes(words, result.origin))
   }
 
+  claim if succeeds {
+    typed = words.filter(word => is_outage(word)).map(word => read_outage(word, result.origin))
+    every time: Int {
+      outage.is_covered(result.outages, time) == outage.is_covered(typed, time)
+    }
+  }
+
   origin = find_origin(words)
   var crashes = List<Millis>(), outages = List<Outage>()
-  for word in words {
+  for at, word in words {
+    invariant crashes == listed_crashes(words[..at], origin)
+    invariant outages == words[..at]
+      .filter(each_word => is_outage(each_word))
+      .map(each_word => read_outage(each_word, origin))
+
     if is_crash(word) {
       crashes.push(read_time(word, origin))
     } else if is_outage(word) {

@@ -22,8 +22,14 @@ pub fn includes(outages: Outages, time: Int) -> Bool {
 pub fn merge(outages: [Outage]) -> Outages {
   claim every time: Int { is_covered(result, time) == is_covered(outages, time) }
 
+  sorted = outages.sorted_by(outage => outage.from)
   var merged = List<Outage>()
-  for outage in outages.sorted_by(outage => outage.from) {
+  for at, outage in sorted {
+    invariant every time: Int { is_covered(merged, time) == is_covered(sorted[..at], time) }
+    invariant if merged.last() is some(last) {
+      every later in sorted[at..] { last.from <= later.from }
+    }
+
     if merged.last() is some(last) and outage.from <= last.to {
       merged[merged.size - 1] = Outage { from: last.from, to: max(last.to, outage.to) }
     } else {
@@ -42,6 +48,10 @@ pub fn find_runs(crashes: [Millis], gap: Millis) -> Outages {
 
   var links = List<Outage>()
   for at in 1..crashes.size {
+    invariant every time: Int {
+      is_covered(links, time) == is_in_run(crashes.first_items(at), gap, time)
+    }
+
     if 0 < crashes[at] - crashes[at - 1] <= gap {
       links.push(Outage { from: crashes[at - 1], to: crashes[at] })
     }
@@ -54,5 +64,25 @@ pub fn find_runs(crashes: [Millis], gap: Millis) -> Outages {
 pub spec fn is_in_run(crashes: [Millis], gap: Int, time: Int) -> Bool {
   any at in 1..crashes.size {
     crashes[at - 1] <= time < crashes[at] and crashes[at] - crashes[at - 1] <= gap
+  }
+}
+
+pub spec fn has_neighbor(crashes: [Millis], gap: Int, crash: Int) -> Bool {
+  any other in crashes { 0 < (other - crash).abs() <= gap }
+}
+
+pub proof fn neighbors_make_runs(crashes: [Millis], gap: Int, crash: Millis) {
+  require crashes.is_sorted(), crashes.has(crash)
+  claim has_neighbor(crashes, gap, crash)
+    == (is_in_run(crashes, gap, crash) or is_in_run(crashes, gap, crash - 1))
+
+  if crashes.find_where(other => other > crash) is some(after) {
+    prove after > 0 and crashes[after - 1] == crash
+    prove is_in_run(crashes, gap, crash) == (crashes[after] - crash <= gap)
+  }
+
+  if crashes.find_where(other => other >= crash) is some(first) {
+    prove crashes[first] == crash
+    prove is_in_run(crashes, gap, crash - 1) == (first > 0 and crash - crashes[first - 1] <= gap)
   }
 }

@@ -39,7 +39,11 @@ pub fn Restart.time(self) -> Size {
 pub fn Restart.is_failed_start(self) -> Bool { @fails_after is not none }
 
 // A failed start serves nobody, so the service counts as down until it crashes.
-pub fn Restart.down_until(self) -> Size { @time() + (@fails_after else 0) }
+pub fn Restart.down_until(self) -> Size {
+  claim result == @crashed_at + @delay + (@fails_after else 0)  // The claims call this too.
+
+  @time() + (@fails_after else 0)
+}
 
 // There's one verdict for each restart, and one recovery for each outage.
 pub data Timeline { restarts: List<Restart>, verdicts: List<Verdict>, recoveries: List<Recovery> }
@@ -56,7 +60,7 @@ pub fn replay(policy: Policy, history: History, seed: Int) -> Timeline uses noth
     follows_policy(result.restarts, policy)
       and follows_history(result.restarts, crashes)
       and follows_outages(result.restarts, history.outages, history.life)
-      and next_crash(result.restarts, result.restarts.size) == crashes.size
+      and is_complete(result.restarts, crashes)
   }
 
   claim if succeeds { result.verdicts.size == result.restarts.size }
@@ -70,6 +74,13 @@ pub fn replay(policy: Policy, history: History, seed: Int) -> Timeline uses noth
   claim if succeeds {
     every at, found in result.recoveries {
       found.outage == history.outages[at] and recovery.is_right(found, result.restarts)
+    }
+  }
+
+  // The service is never said to be serving during an outage.
+  claim if succeeds {
+    every away in history.outages {
+      every time in away.from..away.to { is_downtime(result.restarts, time) }
     }
   }
 
@@ -107,6 +118,21 @@ pub fn replay(policy: Policy, history: History, seed: Int) -> Timeline uses noth
     policy,
     verdicts.find_where(verdict => verdict.status is :declared) else verdicts.size,
   )
+  prove every away in history.outages { crashes.has(away.from) }
+  prove every away in history.outages {
+    every time in away.from..away.to { is_downtime(restarts, time) }
+  } by {
+    reaches_downtime(
+      restarts,
+      crashes,
+      history.outages,
+      history.life,
+      crashes.find(away.from) else 0,
+      time,
+      0,
+    )
+  }
+
   Timeline { restarts, verdicts, recoveries: recovery.measure(restarts, history.outages) }
 }
 
@@ -124,7 +150,7 @@ fn schedule_restarts(
       and follows_policy(result, policy)
       and follows_history(result, crashes)
       and follows_outages(result, outages, life)
-      and next_crash(result, result.size) == crashes.size
+      and is_complete(result, crashes)
       and never_overlap(result)
       and total_fixed(result) + total_skipped(result) == crashes.size
   }
@@ -136,8 +162,28 @@ fn schedule_restarts(
   var backoffs = backoff.delays(policy, crashes.size)
   var rng = random.new(seed), restarts = List<Restart>(), next = 0, failed_starts = 0
   while coming_crash(restarts, crashes.get(next)) is some((cause, crashed_at)) {
+    decreases crashes.size
+      - next
+      + max_failed_starts
+      - failed_starts
+      + (if restarts.last() is some(last) and last.is_failed_start() { 1 } else { 0 })
+    invariant every count, delay in backoffs { delay == backoff.exact_delay(policy, count) }
     invariant follows_policy(restarts, policy)
     invariant follows_history(restarts, crashes)
+    invariant follows_outages(restarts, outages, life)
+    invariant 0 <= next <= crashes.size
+    invariant restarts.size
+        + (if restarts.last() is some(last) and last.is_failed_start() { 1 } else { 0 })
+      <= next + failed_starts
+    invariant if restarts.last() is some(last) {
+      last.failures < restarts.size
+        and (every done in 0..next { crashes[done] <= last.time() })
+        and (every later in next..crashes.size { last.down_until() <= crashes[later] })
+        and (not last.is_failed_start()
+          or last.fails_after == life
+          or crashes.get(next) == last.down_until())
+    }
+
     invariant next == next_crash(restarts, restarts.size)
     invariant never_overlap(restarts)
     invariant failed_starts == total_failed_starts(restarts) <= max_failed_starts
@@ -235,12 +281,51 @@ pub spec fn follows_history(restarts: [Restart], crashes: [Millis]) -> Bool {
 pub spec fn follows_outages(restarts: [Restart], outages: [Outage], life: Int) -> Bool {
   every at, restart in restarts {
     restart.is_failed_start() == outage.is_covered(outages, restart.time())
-      and (if restart.fails_after is some(span) {
-        span <= life
-          and at + 1 < restarts.size
-          and restarts[at + 1].crashed_at == restart.time() + span
-      })
+      and (restart.fails_after else 0) <= life
+      and (at == 0
+        or not restarts[at - 1].is_failed_start()
+        or restart.crashed_at == restarts[at - 1].down_until())
       and (restart.cause is :fixed or (at > 0 and restarts[at - 1].fails_after == life))
+  }
+}
+
+// The last restart succeeds, and no crash is left after it.
+pub spec fn is_complete(restarts: [Restart], crashes: [Millis]) -> Bool {
+  next_crash(restarts, restarts.size) == crashes.size
+    and if restarts.last() is some(last) {
+      not last.is_failed_start() and every crash in crashes { crash <= last.time() }
+    }
+}
+
+pub spec fn is_downtime(restarts: [Restart], time: Int) -> Bool {
+  any restart in restarts { restart.crashed_at <= time < restart.down_until() }
+}
+
+// Follows the restarts from `at` on, until one is down at `time`. The outage that includes that
+// time starts with the fixed crash at position `start`.
+proof fn reaches_downtime(
+  restarts: [Restart],
+  crashes: [Millis],
+  outages: [Outage],
+  life: Int,
+  start: Int,
+  time: Int,
+  at: Int,
+) {
+  require crashes.is_sorted(), 0 <= start < crashes.size, 0 <= at <= restarts.size
+  require follows_history(restarts, crashes),
+    follows_outages(restarts, outages, life),
+    is_complete(restarts, crashes)
+  require any away in outages { away.from == crashes[start] and away.from <= time < away.to }
+  require next_crash(restarts, at) <= start
+    or (at < restarts.size and crashes[start] <= restarts[at].crashed_at <= time)
+  decreases restarts.size - at
+  claim is_downtime(restarts, time)
+
+  prove at < restarts.size and restarts[at].crashed_at <= time
+
+  if restarts[at].down_until() <= time {
+    reaches_downtime(restarts, crashes, outages, life, start, time, at + 1)
   }
 }
 
