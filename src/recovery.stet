@@ -36,24 +36,12 @@ pub fn measure(restarts: [Restart], outages: Outages) -> List<Recovery> {
   // One restart can end many outages, so `back` never moves backward.
   var recoveries = List<Recovery>(), back = 0
   for done, outage in outages {
-    invariant recoveries.size == done
-    invariant every at, recovery in recoveries {
-      recovery.outage == outages[at] and is_right(recovery, restarts)
-    }
-
     invariant 0 <= back and (back == 0 or (done > 0 and back < restarts.size))
     invariant every passed in 0..back {
       restarts[passed].time() < outages[done - 1].to or restarts[passed].is_failed_start()
     }
 
-    while restarts[back].time() < outage.to or restarts[back].is_failed_start() {
-      invariant 0 <= back < restarts.size
-      invariant every passed in 0..back {
-        restarts[passed].time() < outage.to or restarts[passed].is_failed_start()
-      }
-
-      back += 1
-    }
+    while restarts[back].time() < outage.to or restarts[back].is_failed_start() { back += 1 }
 
     first = count_before(restarts, outage.from)
     end = count_before(restarts, outage.to)

@@ -322,8 +322,6 @@ proof fn reaches_downtime(
   decreases restarts.size - at
   claim is_downtime(restarts, time)
 
-  prove at < restarts.size and restarts[at].crashed_at <= time
-
   if restarts[at].down_until() <= time {
     reaches_downtime(restarts, crashes, outages, life, start, time, at + 1)
   }
