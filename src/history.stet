@@ -79,6 +79,12 @@ pub fn read_list(words: [Text]) -> History {
     is_permutation(result.crashes, listed_crashes(words, result.origin))
   }
 
+  // Nothing is joined unless it's asked for, and no word that isn't a time is taken for one.
+  claim if succeeds and not words.any(word => word.starts_with("join=")) { result.joined == 0 }
+  claim if succeeds {
+    every word in words { is_readable(word, result.origin) }
+  }
+
   if words.first_where(word => word.has(',')) is some(unclear) {
     refuse(
       "crash time: '{unclear}' could be one time or several, "
@@ -104,6 +110,10 @@ fn read_entries(words: [Text]) -> History {
   }
 
   claim if succeeds {
+    every word in words { is_readable(word, result.origin) }
+  }
+
+  claim if succeeds {
     typed = words.filter(word => is_outage(word)).map(word => read_outage(word, result.origin))
     every time: Int {
       outage.is_covered(result.outages, time) == outage.is_covered(typed, time)
@@ -113,6 +123,7 @@ fn read_entries(words: [Text]) -> History {
   origin = find_origin(words)
   var crashes = List<Millis>(), outages = List<Outage>()
   for at, word in words {
+    invariant every done in 0..at { is_readable(words[done], origin) }
     invariant crashes == listed_crashes(words[..at], origin)
     invariant outages == words[..at]
       .filter(each_word => is_outage(each_word))
@@ -157,6 +168,15 @@ fn read_outage(word: Str, origin: Moment?) -> Outage {
   to = read_time(second, origin)
   if from >= to { refuse("outage: '{word}' has to start before it ends") }
   Outage { from, to }
+}
+
+spec fn is_readable(word: Str, origin: Moment?) -> Bool {
+  if not is_crash(word) { return true }
+  if origin is none {
+    values.read_millis("crash time", word) returns _
+  } else {
+    time.parse(word) is not none
+  }
 }
 
 // How many milliseconds from the start the word stands for, if it's a time.

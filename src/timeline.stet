@@ -162,19 +162,13 @@ fn schedule_restarts(
   var backoffs = backoff.delays(policy, crashes.size)
   var rng = random.new(seed), restarts = List<Restart>(), next = 0, failed_starts = 0
   while coming_crash(restarts, crashes.get(next)) is some((cause, crashed_at)) {
-    decreases crashes.size
-      - next
-      + max_failed_starts
-      - failed_starts
-      + (if restarts.last() is some(last) and last.is_failed_start() { 1 } else { 0 })
+    decreases (crashes.size - next) + (max_failed_starts - failed_starts) + owed_restarts(restarts)
     invariant every count, delay in backoffs { delay == backoff.exact_delay(policy, count) }
     invariant follows_policy(restarts, policy)
     invariant follows_history(restarts, crashes)
     invariant follows_outages(restarts, outages, life)
     invariant 0 <= next <= crashes.size
-    invariant restarts.size
-        + (if restarts.last() is some(last) and last.is_failed_start() { 1 } else { 0 })
-      <= next + failed_starts
+    invariant restarts.size + owed_restarts(restarts) <= next + failed_starts
     invariant if restarts.last() is some(last) {
       last.failures < restarts.size
         and (every done in 0..next { crashes[done] <= last.time() })
@@ -287,6 +281,11 @@ pub spec fn follows_outages(restarts: [Restart], outages: [Outage], life: Int) -
         or restart.crashed_at == restarts[at - 1].down_until())
       and (restart.cause is :fixed or (at > 0 and restarts[at - 1].fails_after == life))
   }
+}
+
+// A timeline that ends with a failed start needs one more restart.
+spec fn owed_restarts(restarts: [Restart]) -> Int {
+  if restarts.last() is some(last) and last.is_failed_start() { 1 } else { 0 }
 }
 
 // The last restart succeeds, and no crash is left after it.

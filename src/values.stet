@@ -72,6 +72,10 @@ pub fn read_whole(label: Str, text: Str, low: Int, high: Int = Int.max_value()) 
 
 // Splits words such as cap=1m into names and values. Each name has to be a known one, used once.
 pub fn read_assignments(words: [Text], known: [Text]) -> Map<Text, Text> {
+  claim if succeeds {
+    every name, _ in result { words.any(word => word.starts_with("{name}=")) }
+  }
+
   var assignments = Map<Text, Text>()
   for word in words {
     (name, some(value)) = word.cut('=') else refuse("expected SETTING=VALUE, but got '{word}'")
