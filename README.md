@@ -114,31 +114,44 @@ went away, which may have been any time up to the next start. If you know when, 
 
 ## What's proved
 
-For every policy, seed and sorted list of crash times, in the timeline that's computed:
+For every policy, seed and history of crashes and outages, in the timeline that's computed:
 - A delay before jitter is exactly base × multiplier ^ n, rounded down to a millisecond, or the cap if
   that's less. It never shrinks as n grows.
 - Jitter keeps a delay within its fraction, and never below zero.
 - A restart is marked crash-looping if and only if the count in its trailing window is over the burst
   limit, and is a declaring one if and only if that count would be within the limit without it.
-- Each crash either causes one restart or fell while the service was down, and no two downtimes overlap.
-- The restarts and the skipped crashes add up to the crashes given. The downtime is the sum of the
-  delays, and never more than the time from the first crash to the last restart.
+- Each listed crash that wasn't joined, and each outage's start, either causes one restart or fell while
+  the service was down. Those that cause a restart and those that are skipped add up to all of them.
+- The failed starts are exactly the restarts in an outage. Each crashes `life` later, unless a listed
+  crash or an outage's start comes first, and there's no other kind of crash.
+- Every moment of an outage is downtime, and no moment counts twice. The downtime is the sum of the
+  delays and the failed starts' times, and never more than the time from the first crash to the last
+  restart.
+- Each outage's failed starts, back at and lag are as described above, and the worst lag is the longest.
+- It has at most 1,000,000 failed starts, and a history with no outage is never refused. That a replay
+  within the limit always goes through is only tested.
 - The summary's time of declaration is that of the first restart over the limit, and there's none
   only if no restart is over.
 - Computing it ends, and nothing in it overflows. The proof leaves out running out of memory or stack.
 
 For the crashes that go in:
-- A list that's accepted is sorted with no crash lost, repeated or moved. Splitting the line into times,
-  reading each, and that a good list is accepted are only tested.
+- In a list that's accepted, the crashes that are kept and those that are joined add up to those listed.
+  If none is joined, as with no `join`, it's sorted with no crash lost, repeated or moved.
+- Merged outages cover exactly the moments that those given to the merge did, and none overlap or touch.
+- Joining removes exactly the crashes that have another within its time, at a different instant, and
+  adds to the outages exactly the moments between such crashes.
+- Splitting the line into words, reading each, passing the outages and settings on, and that a good list
+  is accepted are only tested.
 - A pattern has `count` crashes from time zero, and each gap is one that its shape allows. It's never
   refused if it would fit in 1000 years with every gap at its longest.
 
 For the report:
-- Each policy that's handed to the report gets the table of its own timeline, whichever others are
-  there. Handing it the picked policies and the crashes is only tested.
-- That table's rows are one for each restart, with its crash time, n, backoff, delay, restart time and
-  count under the right headings. Writing a value as text and laying out all the rows are only tested.
-- A report depends only on the picked policies, the crashes or pattern, and the seed. The compiler also
+- Each policy that's handed to the report gets the tables of its own outages and timeline, whichever
+  others are there. Handing it the picked policies and the history is only tested.
+- The timeline's rows are one for each restart, with its crash time, n, backoff, delay, restart time and
+  count under the right headings. The outages' are one for each, with its ends, failed starts, back at
+  and lag. Writing a value as text and laying out all the rows are only tested.
+- A report depends only on the picked policies, the list or pattern, and the seed. The compiler also
   checks that it reads no clock, outside randomness or other input.
 
 For the session:
@@ -159,9 +172,11 @@ its range would stop the program, and the tests try the largest values.
   command is carried out.
 - That the seed reaches the jitter and the random gaps, that each uses its whole range, and that one
   doesn't echo the other.
+- That the crashes which a policy met in outages, replayed as a plain list with the same seed, give it
+  the same restarts, delays and marks.
 - The text of the report: its first line, the summary, the row numbers and the remarks such as
-  CRASH-LOOPING. Generated reports are read back and compared with their timelines, and the example
-  above is compared in full.
+  CRASH-LOOPING. Generated reports are read back and compared with their timelines, and the first
+  example above is compared in full.
 - When the pager opens, that it's given the whole report, and what happens when it fails or you leave it.
 
 `stet prove` checks the proofs, and `stet test --scripts` runs the tests. The scripts that use a
