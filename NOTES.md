@@ -1,9 +1,10 @@
 # Notes
 
 ## Open questions about the spec
-1. **Should an outage be refused if a failed start in it would crash after 1000 years?** Here it's
-   replayed, as in `replay 0..1000y life=1000y`, since the ticket sets no such limit. But no list can
-   hold a time that late, so rule 8 can't be tried on that timeline.
+1. **Is the service back if its start-up ends at the very millisecond of a crash?** Here it is, as it
+   always was for a crash at the millisecond of a restart. But it isn't if an outage begins then, since
+   an outage includes its FROM. So with `base=10s`, `replay 0s..4s 15s startup=5s` is back at 15s, and
+   `replay 0s..4s 15s..16s startup=5s` isn't. Only `back at` and the lags depend on the answer.
 
 ## Rules that must always hold
 1. A delay before jitter is exactly base × multiplier ^ consecutive failures, rounded down to a whole
@@ -19,7 +20,9 @@
 7. During an outage my service is never up for longer than `life` at a stretch. It crashes only at a
    listed crash, at an outage's start, or `life` after a failed start.
 8. Replaying the crashes that a policy met, skipped ones included, as a plain list with the same seed
-   gives it the same restarts, delays and marks.
+   gives it the same restarts, delays and marks. That's promised only for times that a list can hold.
+9. A start-up time never changes my restarts, delays or marks.
+10. With everything else the same, a longer start-up never shows me less downtime or less lag.
 
 ## Other rules
 - A crash doesn't count among its own consecutive failures, so the first restart waits the base delay.
@@ -43,7 +46,8 @@
 - Crash times can be in any order, and can repeat. One list can't mix times and timestamps.
 - Timestamps are shown in UTC, and a fraction of a millisecond in one is dropped.
 - A comma parts words as a space does, but what could be one number, such as `1,000`, `100,200,300` or
-  `1,5s`, is refused. So it is at an end of an outage, and as the value of `life` or `join`.
+  `1,5s`, is refused. So it is at an end of an outage, and as the value of `life`, `join` or
+  `startup`.
 - A word that begins with `#` starts a comment.
 - In pasted text, a line that doesn't begin with a command continues the one before. A mistake drops
   the rest of the paste.
@@ -70,9 +74,24 @@
   counted among the crashes in a report's first line.
 - A restart in an outage is a failed start. It crashes `life` later, even if the outage is over. If a
   listed crash comes sooner, or at that moment, only the listed one happens.
-- Downtime is the delays, and the time from each failed start to its crash.
-- After an outage, the service is back at the first restart, at or after TO, that isn't a failed start.
+- Downtime is the delays, the time from each failed start to its crash, and the time that the other
+  restarts spend starting up.
+- After an outage, the service is back at the first moment, at or after TO, when it begins to serve.
   The lag is from TO until then.
+- A replay goes through even if a failed start crashes, or a start-up ends, after 1000 years.
 - A replay is refused if a picked policy would make over 1,000,000 failed starts, in all its outages
   together. The first such policy is named.
 - A replay with no outage shows nothing about outages, even if it has `life` or `join`.
+
+### Starting up
+- `startup` is how long after a restart the service begins to serve. It's 0 by default, and may be 0. Its
+  value is otherwise read or refused as `life`'s is.
+- It may stand anywhere in a list, or among a pattern's settings, once. A bare `replay` repeats it, and
+  a new list or pattern starts from 0.
+- The first line gives it just before the seed, unless it's 0.
+- The supervisor knows nothing of it. So a crash during a start-up isn't skipped, and both `life` and the
+  window that ends a run of failures count from the restart.
+- A crash during a start-up ends it. Only the time until that crash counts, and the service isn't back.
+- A crash at the very millisecond when a start-up ends finds the service back, unless an outage begins
+  then.
+- A failed start never serves, even if it outlasts both `startup` and the outage.
