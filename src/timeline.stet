@@ -6,6 +6,7 @@ import ./history { History, Life }
 import ./outage { Outage, Outages }
 import ./policy { Millis, Policy, max_ms }
 import ./recovery { Recovery }
+import ./startup
 
 pub const max_failed_starts = 1_000_000
 
@@ -38,15 +39,21 @@ pub fn Restart.time(self) -> Size {
 
 pub fn Restart.is_failed_start(self) -> Bool { @fails_after is not none }
 
-// A failed start serves nobody, so the service counts as down until it crashes.
+// A failed start serves nobody, so the service counts as down until it crashes. Any other restart
+// still has its start-up ahead of it at this time.
 pub fn Restart.down_until(self) -> Size {
   claim result == @crashed_at + @delay + (@fails_after else 0)  // The claims call this too.
 
   @time() + (@fails_after else 0)
 }
 
-// There's one verdict for each restart, and one recovery for each outage.
-pub data Timeline { restarts: List<Restart>, verdicts: List<Verdict>, recoveries: List<Recovery> }
+// There's one verdict and one start-up for each restart, and one recovery for each outage.
+pub data Timeline {
+  restarts: List<Restart>,
+  verdicts: List<Verdict>,
+  startups: List<Millis>,  // how long each restart spent starting up
+  recoveries: List<Recovery>,
+}
 
 // Each replay starts its own generator, so that no policy's jitter depends on another's.
 pub fn replay(policy: Policy, history: History, seed: Int) -> Timeline uses nothing {
@@ -68,6 +75,10 @@ pub fn replay(policy: Policy, history: History, seed: Int) -> Timeline uses noth
     every at, verdict in result.verdicts {
       crash_loop.is_right(verdict, result.restarts.map(restart => restart.time()), at, policy)
     }
+  }
+
+  claim if succeeds {
+    startup.is_right(result.startups, result.restarts, history.startup)
   }
 
   claim if succeeds { result.recoveries.size == history.outages.size }
@@ -133,7 +144,8 @@ pub fn replay(policy: Policy, history: History, seed: Int) -> Timeline uses noth
     )
   }
 
-  Timeline { restarts, verdicts, recoveries: recovery.measure(restarts, history.outages) }
+  startups = startup.measure(restarts, history.startup)
+  Timeline { restarts, verdicts, startups, recoveries: recovery.measure(restarts, history.outages) }
 }
 
 fn schedule_restarts(
@@ -368,9 +380,10 @@ pub fn Timeline.first_declared(self) -> Size? {
 }
 
 pub fn Timeline.downtime(self) -> Int {
-  claim result == total_downtime(@restarts)
+  claim result == total_downtime(@restarts) + @startups.sum()
 
   @restarts.sum(restart => Int(restart.delay) + (restart.fails_after else 0))
+    + @startups.sum(length => Int(length))
 }
 
 // Returns none if there was no outage.

@@ -89,6 +89,7 @@ test "agrees with a supervisor that ticks" (
   cap: Tiny,
   burst: Tiny,
   extra_window: Tiny,
+  startup_time: Tiny,
 ) {
   var crashes = List<Millis>()
   for gap in gaps { crashes.push((crashes.last() else 0) + gap) }
@@ -98,7 +99,7 @@ test "agrees with a supervisor that ticks" (
 
   var times = List<Int>(), declared = List<Int>(), downtime = 0, wait = 0, uptime = 0, failures = 0
   var failed_starts = List<Int>(), is_failing = false, skipped = 0
-  for now in 0..=max(crashes.last() else 0, outages.last()?.to else 0) + life + cap {
+  for now in 0..=max(crashes.last() else 0, outages.last()?.to else 0) + life + cap + startup_time {
     var pending = crashes.count(crash => crash == now) + outages.count(away => away.from == now)
     if pending == 0 and is_failing and uptime == life { pending = 1 }
     while wait == 0 and pending > 0 {
@@ -118,14 +119,15 @@ test "agrees with a supervisor that ticks" (
     }
 
     skipped += pending
-    is_down = wait > 0 or is_failing
+    is_starting = not times.is_empty() and uptime < startup_time
+    is_down = wait > 0 or is_failing or is_starting
     expect is_down or not outages.any(away => away.from <= now < away.to)
     if is_down { downtime += 1 }
     if wait > 0 { wait -= 1 } else { uptime += 1 }
   }
 
   policy = Policy { base, multiplier: 2, cap, jitter: 0, burst, window }
-  timeline = replay(policy, History { crashes, outages, life }, 1)
+  timeline = replay(policy, History { crashes, outages, life, startup: startup_time }, 1)
   expect timeline.times() == times
   expect timeline.declared_times() == declared
   expect timeline.first_declared() == declared.first()
@@ -230,4 +232,25 @@ test "the crashes that a policy met give it the same timeline as a plain list" (
   plain = replay_list(policy, met.sorted(), seed)
   expect plain.crash_times() == timeline.crash_times() and plain.times() == timeline.times()
   expect plain.verdicts == timeline.verdicts and plain.skipped() == timeline.skipped()
+}
+
+fn replay_starting(startup_time: Millis, crashes: [Millis], outages: Outages = []) -> Timeline {
+  replay(level, History { crashes, outages, life: 5, startup: startup_time }, 1)
+}
+
+test "a start-up is downtime, until a crash cuts it short" {
+  expect replay_starting(7, [0, 100]).downtime() == 34
+  expect replay_starting(7, [0, 13]).downtime() == 30
+  expect replay_starting(7, [0, 10]).downtime() == 27
+  expect replay_starting(7, []).downtime() == 0
+}
+
+test "a crash that's skipped doesn't cut a start-up short" {
+  expect replay_starting(7, [0, 9]).downtime() == 17
+}
+
+test "a failed start is down for its life, however long a start-up is" {
+  startup_time = each(2, 5, 50)
+  expect replay_starting(startup_time, [], [Outage { from: 0, to: 11 }]).downtime()
+    == 25 + startup_time
 }
