@@ -1,5 +1,6 @@
 // How the service came through each outage.
 import ./outage { Outage, Outages }
+import ./policy { Millis }
 import ./timeline { Restart }
 
 pub data Recovery { outage: Outage, failed_starts: Size, back_at: Size } where outage.to <= back_at
@@ -10,19 +11,38 @@ pub fn Recovery.lag(self) -> Size {
   @back_at - @outage.to
 }
 
-// The failed starts are the restarts in the outage. The service is back at the first restart, at or
-// after the outage's end, that isn't a failed start.
-pub spec fn is_right(recovery: Recovery, restarts: [Restart]) -> Bool {
+// A restart begins to serve `startup` later, unless it's a failed start, it crashes before then, or
+// that moment is in an outage.
+pub spec fn begins_serving(restarts: [Restart], at: Int, outages: [Outage], startup: Int) -> Bool {
+  restart = restarts.get(at) else return false
+  not restart.is_failed_start()
+    and not outage.is_covered(outages, restart.time() + startup)
+    and if restarts.get(at + 1) is some(next) { restart.time() + startup <= next.crashed_at }
+}
+
+// The failed starts are the restarts in the outage. The service is back at the first moment, at or
+// after the outage's end, when it begins to serve.
+pub spec fn is_right(
+  recovery: Recovery,
+  restarts: [Restart],
+  outages: [Outage],
+  startup: Int,
+) -> Bool {
   Outage { from, to } = recovery.outage
   recovery.failed_starts == restarts.count(restart => from <= restart.time() < to)
-    and restarts
-        .first_where(restart => restart.time() >= to and not restart.is_failed_start())
-        ?.time()
-      == recovery.back_at
+    and (any at, restart in restarts {
+      begins_serving(restarts, at, outages, startup)
+        and restart.time() + startup == recovery.back_at
+    })
+    and every at, restart in restarts {
+      if begins_serving(restarts, at, outages, startup) and restart.time() + startup >= to {
+        recovery.back_at <= restart.time() + startup
+      }
+    }
 }
 
 // Returns a recovery for each of the outages.
-pub fn measure(restarts: [Restart], outages: Outages) -> List<Recovery> {
+pub fn measure(restarts: [Restart], outages: Outages, startup: Millis) -> List<Recovery> {
   proved require restarts.map(restart => restart.time()).is_sorted()
   proved require every outage in outages {
     restarts.last() is some(last) and last.time() >= outage.to and not last.is_failed_start()
@@ -30,7 +50,7 @@ pub fn measure(restarts: [Restart], outages: Outages) -> List<Recovery> {
 
   claim result.size == outages.size
   claim every at, recovery in result {
-    recovery.outage == outages[at] and is_right(recovery, restarts)
+    recovery.outage == outages[at] and is_right(recovery, restarts, outages, startup)
   }
 
   // One restart can end many outages, so `back` never moves backward.
@@ -38,19 +58,35 @@ pub fn measure(restarts: [Restart], outages: Outages) -> List<Recovery> {
   for done, outage in outages {
     invariant 0 <= back and (back == 0 or (done > 0 and back < restarts.size))
     invariant every passed in 0..back {
-      restarts[passed].time() < outages[done - 1].to or restarts[passed].is_failed_start()
+      restarts[passed].time() + startup < outages[done - 1].to
+        or not begins_serving(restarts, passed, outages, startup)
     }
 
-    while restarts[back].time() < outage.to or restarts[back].is_failed_start() { back += 1 }
+    while restarts[back].time() + startup < outage.to
+        or not serves(restarts, back, outages, startup) {
+      back += 1
+    }
 
     first = count_before(restarts, outage.from)
     end = count_before(restarts, outage.to)
     proof counts_a_range(restarts, outage, first, end)
     failed_starts = end - first
-    recoveries.push(Recovery { outage, failed_starts, back_at: restarts[back].time() })
+    recoveries.push(Recovery { outage, failed_starts, back_at: restarts[back].time() + startup })
   }
 
   recoveries
+}
+
+// A crash just as the start-up ends finds the service serving, unless an outage begins then.
+fn serves(restarts: [Restart], at: Size, outages: Outages, startup: Millis) -> Bool {
+  proved require at < restarts.size
+  claim result == begins_serving(restarts, at, outages, startup)
+
+  ready_at = restarts[at].time() + startup
+  crashes_sooner = restarts.get(at + 1) is some(next) and next.crashed_at < ready_at
+  not restarts[at].is_failed_start()
+    and not crashes_sooner
+    and not outage.includes(outages, ready_at)
 }
 
 fn count_before(restarts: [Restart], time: Int) -> Size {

@@ -84,7 +84,8 @@ pub fn replay(policy: Policy, history: History, seed: Int) -> Timeline uses noth
   claim if succeeds { result.recoveries.size == history.outages.size }
   claim if succeeds {
     every at, found in result.recoveries {
-      found.outage == history.outages[at] and recovery.is_right(found, result.restarts)
+      found.outage == history.outages[at]
+        and recovery.is_right(found, result.restarts, history.outages, history.startup)
     }
   }
 
@@ -145,7 +146,8 @@ pub fn replay(policy: Policy, history: History, seed: Int) -> Timeline uses noth
   }
 
   startups = startup.measure(restarts, history.startup)
-  Timeline { restarts, verdicts, startups, recoveries: recovery.measure(restarts, history.outages) }
+  recoveries = recovery.measure(restarts, history.outages, history.startup)
+  Timeline { restarts, verdicts, startups, recoveries }
 }
 
 fn schedule_restarts(

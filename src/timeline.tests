@@ -99,7 +99,17 @@ test "agrees with a supervisor that ticks" (
 
   var times = List<Int>(), declared = List<Int>(), downtime = 0, wait = 0, uptime = 0, failures = 0
   var failed_starts = List<Int>(), is_failing = false, skipped = 0
+  var began_serving = List<Int>()
   for now in 0..=max(crashes.last() else 0, outages.last()?.to else 0) + life + cap + startup_time {
+    is_away = outages.any(away => away.from <= now < away.to)
+    if not times.is_empty()
+        and wait == 0
+        and uptime == startup_time
+        and not is_failing
+        and not is_away {
+      began_serving.push(now)
+    }
+
     var pending = crashes.count(crash => crash == now) + outages.count(away => away.from == now)
     if pending == 0 and is_failing and uptime == life { pending = 1 }
     while wait == 0 and pending > 0 {
@@ -113,6 +123,7 @@ test "agrees with a supervisor that ticks" (
 
       is_failing = outages.any(away => away.from <= now + wait < away.to)
       if is_failing { failed_starts.push(now + wait) }
+      if wait == 0 and startup_time == 0 and not is_failing { began_serving.push(now) }
       failures += 1
       uptime = 0
       pending -= 1
@@ -121,7 +132,7 @@ test "agrees with a supervisor that ticks" (
     skipped += pending
     is_starting = not times.is_empty() and uptime < startup_time
     is_down = wait > 0 or is_failing or is_starting
-    expect is_down or not outages.any(away => away.from <= now < away.to)
+    expect is_down or not is_away
     if is_down { downtime += 1 }
     if wait > 0 { wait -= 1 } else { uptime += 1 }
   }
@@ -140,8 +151,7 @@ test "agrees with a supervisor that ticks" (
   expect timeline.recoveries == outages.map(away => Recovery {
     outage: away,
     failed_starts: failed_starts.count(time => away.from <= time < away.to),
-    back_at: times.first_where(time => time >= away.to and not failed_starts.has(time))
-      else panic("it's back"),
+    back_at: began_serving.first_where(time => time >= away.to) else panic("it's back"),
   })
 }
 
@@ -253,4 +263,46 @@ test "a failed start is down for its life, however long a start-up is" {
   startup_time = each(2, 5, 50)
   expect replay_starting(startup_time, [], [Outage { from: 0, to: 11 }]).downtime()
     == 25 + startup_time
+}
+
+fn Timeline.back_times(self) -> List<Int> { @recoveries.map(found => Int(found.back_at)) }
+
+test "the service is back once a start-up has run to its end" {
+  (crash, back_at) = each((9, 17), (10, 27), (16, 33), (17, 17), (18, 17))
+  timeline = replay_starting(7, [crash], [Outage { from: 0, to: 4 }])
+  expect timeline.back_times() == [back_at] and timeline.worst_lag() == back_at - 4
+}
+
+test "a start-up that ends just as the next outage begins doesn't bring the service back" {
+  first = Outage { from: 0, to: 4 }
+  expect replay_starting(7, [], [first, Outage { from: 17, to: 19 }]).back_times() == [34, 34]
+  expect replay_starting(7, [], [first, Outage { from: 18, to: 19 }]).back_times() == [17, 35]
+}
+
+test "a failed start doesn't serve, even if it outlasts its start-up and the outage" {
+  expect replay_starting(2, [], [Outage { from: 0, to: 11 }]).back_times() == [27]
+}
+
+test "a longer start-up changes nothing for the supervisor, and never shows less downtime or lag" (
+  crashes: List<Tiny>,
+  spans: List<(Tiny, Tiny)>,
+  extra_life: Tiny,
+  base: Tiny,
+  startup_time: Tiny,
+  extra_startup: Tiny,
+  seed: Int,
+) {
+  policy = Policy { base, multiplier: 1.5, cap: 20, jitter: 1, burst: 2, window: 9 }
+  history = History {
+    crashes: crashes.map(crash => Millis(9 * crash)).sorted(),
+    outages: spread_out(spans),
+    life: 1 + extra_life,
+    startup: each(0, startup_time),
+  }
+
+  quick = replay(policy, history, seed)
+  slow = replay(policy, History { ..history, startup: history.startup + extra_startup }, seed)
+  expect slow.restarts == quick.restarts and slow.verdicts == quick.verdicts
+  expect slow.downtime() >= quick.downtime()
+  for at, found in slow.recoveries { expect found.lag() >= quick.recoveries[at].lag() }
 }
