@@ -93,13 +93,15 @@ pub fn read_list(words: [Text]) -> History {
     )
   }
 
-  settings = values.read_assignments(words.filter(word => is_setting(word)), ["life", "join"])
+  settings =
+    values.read_assignments(words.filter(word => is_setting(word)), ["life", "join", "startup"])
   if 0 < settings.size == words.size {
     refuse("give crash times or outages too, as in: replay 0s..10m 25m life=2s")
   }
 
   var history = read_entries(words)
   if settings.get("life") is some(text) { history.life = read_life(text) }
+  if settings.get("startup") is some(text) { history.startup = values.read_millis("startup", text) }
   if settings.get("join") is some(text) { history.join_runs(values.read_millis("join", text)) }
   history
 }

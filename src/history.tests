@@ -50,28 +50,32 @@ test "an outage's timestamps count from the earliest in the list" {
   }
 }
 
-table BadList | line: Str                                    | message: Str {
-  empty       | "5s..5000"                                   | "outage: '5s..5000' has to start before it ends"
-  backward    | "2026-03-01T09:30:01Z..2026-03-01T09:30:00Z" | "has to start before it ends"
-  too_brief   | "2026-03-01T09:30:00.0001Z..2026-03-01T09:30:00.0009Z" | "has to start before it ends"
-  no_start    | "..5s"                                       | "'' isn't a whole number of milliseconds"
-  no_end      | "5s.."                                       | "'' isn't a whole number of milliseconds"
-  three_ends  | "1..2..3"                                    | "'2..3' isn't a whole number of milliseconds"
-  three_dots  | "0...5s"                                     | "outage: '0...5s' has more than two dots"
-  fraction    | "0..1.5ms"                                   | "'1.5ms' isn't a whole number of milliseconds"
-  negative    | "-1s..5s"                                    | "'-1s' isn't between 0 and 1000 years"
-  too_late    | "0..1001y"                                   | "'1001y' isn't between 0 and 1000 years"
-  too_long    | "1000-01-01T00:00:00Z..2026-01-01T00:00:00Z" | "span more than 1000 years"
-  mixed_ends  | "5s..2026-03-01T09:30:00Z"                   | "'5s' isn't a timestamp"
-  mixed_list  | "0s..5s 2026-03-01T09:30:00Z"                | "'0s' isn't a timestamp"
-  no_life     | "5s life=0"                                  | "life: it has to be at least 1ms"
-  bad_life    | "0s..5s life=1:00"                           | "life: '1:00' isn't a whole number of milliseconds"
-  two_lives   | "life=1s 0s..5s life=1s"                     | "life is given twice"
-  unknown     | "0s..5s gap=1s"                              | "'gap' isn't one of these settings"
-  bad_join    | "0s 1s join=-1s"                             | "join: '-1s' isn't between 0 and 1000 years"
-  two_joins   | "join=1s 0s join=2s"                         | "join is given twice"
-  both_alone  | "join=1s life=2s"                            | "give crash times or outages too"
-  life_alone  | "life=2s"                                    | "give crash times or outages too"
+table BadList  | line: Str                                    | message: Str {
+  empty        | "5s..5000"                                   | "outage: '5s..5000' has to start before it ends"
+  backward     | "2026-03-01T09:30:01Z..2026-03-01T09:30:00Z" | "has to start before it ends"
+  too_brief    | "2026-03-01T09:30:00.0001Z..2026-03-01T09:30:00.0009Z" | "has to start before it ends"
+  no_start     | "..5s"                                       | "'' isn't a whole number of milliseconds"
+  no_end       | "5s.."                                       | "'' isn't a whole number of milliseconds"
+  three_ends   | "1..2..3"                                    | "'2..3' isn't a whole number of milliseconds"
+  three_dots   | "0...5s"                                     | "outage: '0...5s' has more than two dots"
+  fraction     | "0..1.5ms"                                   | "'1.5ms' isn't a whole number of milliseconds"
+  negative     | "-1s..5s"                                    | "'-1s' isn't between 0 and 1000 years"
+  too_late     | "0..1001y"                                   | "'1001y' isn't between 0 and 1000 years"
+  too_long     | "1000-01-01T00:00:00Z..2026-01-01T00:00:00Z" | "span more than 1000 years"
+  mixed_ends   | "5s..2026-03-01T09:30:00Z"                   | "'5s' isn't a timestamp"
+  mixed_list   | "0s..5s 2026-03-01T09:30:00Z"                | "'0s' isn't a timestamp"
+  no_life      | "5s life=0"                                  | "life: it has to be at least 1ms"
+  bad_life     | "0s..5s life=1:00"                           | "life: '1:00' isn't a whole number of milliseconds"
+  two_lives    | "life=1s 0s..5s life=1s"                     | "life is given twice"
+  unknown      | "0s..5s gap=1s"                              | "'gap' isn't one of these settings"
+  bad_join     | "0s 1s join=-1s"                             | "join: '-1s' isn't between 0 and 1000 years"
+  two_joins    | "join=1s 0s join=2s"                         | "join is given twice"
+  bad_startup  | "0s startup=1.5ms"                           | "startup: '1.5ms' isn't a whole number of milliseconds"
+  no_startup   | "0s startup="                                | "startup: '' isn't a whole number of milliseconds"
+  long_startup | "0s startup=1001y"                           | "startup: '1001y' isn't between 0 and 1000 years"
+  all_alone    | "startup=0 join=1s life=2s"                  | "give crash times or outages too"
+  both_alone   | "join=1s life=2s"                            | "give crash times or outages too"
+  life_alone   | "life=2s"                                    | "give crash times or outages too"
 }
 
 test "a bad outage or setting is refused, with the reason" {
@@ -93,6 +97,13 @@ test "any outage is accepted, as times or as timestamps" (one: Millis, other: Mi
     outages: [Outage { from: 0, to: to - from }],
     origin: Moment.from_ms(from),
   }
+}
+
+test "any start-up time can stand anywhere in a list" (startup: Millis) {
+  var words: List<Text> = ["1m", "0s..5s", "join=2s", "61s", "life=2s"]
+  without = read_list(words)
+  words.insert(each(0..=5), "startup={format_millis(startup)}")
+  expect without.startup == 0 and read_list(words) == History { ..without, startup }
 }
 
 test "a run of crashes becomes an outage, unless it's all at one instant" {

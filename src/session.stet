@@ -1,9 +1,9 @@
 // What the user has set up in the shell.
 import ./history { History }
 import ./pattern { Pattern, Shape }
-import ./policy { NamedPolicy, Policy }
+import ./policy { Millis, NamedPolicy, Policy }
 import ./report
-import ./values { refuse }
+import ./values { format_millis, refuse }
 
 // A pattern is kept in place of its crashes, so that replaying it again follows the current seed.
 type Source = recorded(History) | generated(Pattern)
@@ -110,7 +110,7 @@ pub fn Session.replay(edit self, words: [Text]) -> Text uses nothing {
 fn report_on(source: Source, policies: [NamedPolicy], seed: Int) -> Text uses nothing {
   match source {
     :recorded(crashes) => {
-      heading = "{crashes.describe()}, seed {seed}"
+      heading = first_line(crashes.describe(), crashes.startup, seed)
       "{heading}\n\n{report.render(policies, crashes, seed)}"
     }
     :generated(pattern) => {
@@ -118,6 +118,11 @@ fn report_on(source: Source, policies: [NamedPolicy], seed: Int) -> Text uses no
       "{heading}\n\n{report.render(policies, pattern.generate(seed), seed)}"
     }
   }
+}
+
+fn first_line(description: Str, startup: Millis, seed: Int) -> Text {
+  if startup == 0 { return "{description}, seed {seed}" }
+  "{description}, startup={format_millis(startup)}, seed {seed}"
 }
 
 fn read_source(words: [Text]) -> Source? {

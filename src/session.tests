@@ -79,6 +79,16 @@ test "replaying again repeats the outages and settings, and a new list doesn't" 
   expect session.replay(["0s..9s"]).starts_with("0 crashes, 1 outage, life=1s, seed 1\n")
 }
 
+test "replaying again repeats the start-up time, and a new list starts from 0" {
+  var session = with_policies(["a"])
+  first = session.replay(["1m", "startup=90s"])
+  expect first.starts_with("1 crash, startup=1m30s, seed 1\n")
+  expect session.replay(["startup=3s"]) fails Refusal { .. }
+  expect session.replay([]) == first
+  expect session.replay(["1m"]) == session.replay(["1m", "startup=0"])
+  expect session.replay([]).starts_with("1 crash, seed 1\n")
+}
+
 test "a pattern takes no outage and none of a list's settings" {
   var session = with_policies(["a"])
   word = each("life=2s", "join=2s", "0s..5s")

@@ -102,8 +102,8 @@ fn split_at_commas(text: Str) -> List<Str> {
 // Returns the text, or the values that stand first and last in it if it has outages or a list's
 // settings. A comma between those has to part two words, as in 0..100,200..300.
 fn outer_values(text: Str) -> List<Text> {
-  pieces =
-    text.replace("life=", "..").replace("join=", "..").split_text("..").map(part => Text(part))
+  marked = text.replace("life=", "..").replace("join=", "..").replace("startup=", "..")
+  pieces = marked.split_text("..").map(part => Text(part))
   [pieces[0], pieces[pieces.size - 1]]
 }
 
