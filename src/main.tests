@@ -429,6 +429,78 @@ test "a start-up time of 0 isn't shown" with scenarios {
   })
 }
 
+test "a pattern's start-up time is replayed again, and a new pattern starts from 0" with scenarios {
+  script = """
+    policy web
+    replay steady startup=5s count=3 gap=1m
+    policy web base=2s
+    replay
+    replay steady count=2 gap=1m
+    """
+  output = """
+    web: base=1s multiplier=2 cap=1m jitter=0 burst=5 window=5m
+    steady count=3 gap=1m, startup=5s, seed 1
+
+    policy  restarts  skipped  downtime  crash-looping
+    web            3        0       22s  never
+
+    web: base=1s multiplier=2 cap=1m jitter=0 burst=5 window=5m
+    #     crash at  n  backoff  delay   restart at  in window
+    1  0:00:00.000  0       1s     1s  0:00:01.000          1
+    2  0:01:00.000  1       2s     2s  0:01:02.000          2
+    3  0:02:00.000  2       4s     4s  0:02:04.000          3
+    web: base=2s multiplier=2 cap=1m jitter=0 burst=5 window=5m
+    steady count=3 gap=1m, startup=5s, seed 1
+
+    policy  restarts  skipped  downtime  crash-looping
+    web            3        0       29s  never
+
+    web: base=2s multiplier=2 cap=1m jitter=0 burst=5 window=5m
+    #     crash at  n  backoff  delay   restart at  in window
+    1  0:00:00.000  0       2s     2s  0:00:02.000          1
+    2  0:01:00.000  1       4s     4s  0:01:04.000          2
+    3  0:02:00.000  2       8s     8s  0:02:08.000          3
+    steady count=2 gap=1m, seed 1
+
+    policy  restarts  skipped  downtime  crash-looping
+    web            2        0        6s  never
+
+    web: base=2s multiplier=2 cap=1m jitter=0 burst=5 window=5m
+    #     crash at  n  backoff  delay   restart at  in window
+    1  0:00:00.000  0       2s     2s  0:00:02.000          1
+    2  0:01:00.000  1       4s     4s  0:01:04.000          2
+
+    """
+  with_tool(() => {
+    expect run_script(script) == CommandResult { stdout: output }
+  })
+}
+
+test "each crash in a burst is followed by a start-up" with scenarios {
+  script = """
+    policy web
+    replay bursts count=4 gap=30s size=2 pause=10m startup=10s
+    """
+  output = """
+    web: base=1s multiplier=2 cap=1m jitter=0 burst=5 window=5m
+    bursts count=4 gap=30s size=2 pause=10m, startup=10s, seed 1
+
+    policy  restarts  skipped  downtime  crash-looping
+    web            4        0       46s  never
+
+    web: base=1s multiplier=2 cap=1m jitter=0 burst=5 window=5m
+    #     crash at  n  backoff  delay   restart at  in window
+    1  0:00:00.000  0       1s     1s  0:00:01.000          1
+    2  0:00:30.000  1       2s     2s  0:00:32.000          2
+    3  0:10:30.000  0       1s     1s  0:10:31.000          1
+    4  0:11:00.000  1       2s     2s  0:11:02.000          2
+
+    """
+  with_tool(() => {
+    expect run_script(script) == CommandResult { stdout: output }
+  })
+}
+
 test "a start-up time that's given twice or alone is refused" with scenarios {
   (list, message) = each(
     ("0s 1m startup=5s startup=5s", "startup is given twice"),

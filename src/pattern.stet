@@ -10,9 +10,9 @@ const max_count = 1_000_000
 pub type Count = Int where 1 <= it <= max_count
 
 pub table Shape | settings: Str {
-  steady        | "count gap"
-  random        | "count gap"
-  bursts        | "count gap size pause"
+  steady        | "count gap startup"
+  random        | "count gap startup"
+  bursts        | "count gap size pause startup"
 }
 
 // `gap` is the time between crashes, which for a random pattern is the average. Bursts have `size`
@@ -23,6 +23,7 @@ pub data Pattern {
   gap: Millis = 10_000,
   size: Count = 5,
   pause: Millis = 600_000,
+  startup: Millis = 0,  // passed on to the history
 }
 
 // Reads words such as count=50.
@@ -39,6 +40,7 @@ pub fn read_pattern(shape: Shape, words: [Text]) -> Pattern {
   }
 
   if given.get("pause") is some(text) { pattern.pause = values.read_millis("pause", text) }
+  if given.get("startup") is some(text) { pattern.startup = values.read_millis("startup", text) }
   pattern
 }
 
@@ -75,6 +77,7 @@ pub fn Pattern.generate(self, seed: Int) -> History uses nothing {
     }
   }
 
+  claim if succeeds { result.startup == @startup }
   claim if (@count - 1) * @longest_gap() <= max_ms { succeeds }
 
   var rng = random.stream(seed, 1)  // Jitter draws from stream 0, and mustn't echo these gaps.
@@ -93,5 +96,5 @@ pub fn Pattern.generate(self, seed: Int) -> History uses nothing {
     )
   }
 
-  History { crashes }
+  History { crashes, startup: @startup }
 }

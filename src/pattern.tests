@@ -73,3 +73,22 @@ test "a pattern that runs too long is refused" {
   expect read_pattern(:steady, ["count=2", "gap=1000y"]).generate(1).crashes.size == 2
   expect read_pattern(:steady, ["count=3", "gap=1000y"]).generate(1) fails Refusal { .. }
 }
+
+test "any pattern takes a start-up time, which moves no crash" (startup: Millis, seed: Int) {
+  shape = each(Shape.all)
+  without = read_pattern(shape, ["count=7"]).generate(seed)
+  expect without.startup == 0
+  expect read_pattern(shape, ["startup={format_millis(startup)}", "count=7"]).generate(seed)
+    == History { ..without, startup }
+}
+
+test "a pattern's start-up time is refused if it's bad or given twice" {
+  words: List<Text> = each(
+    ["startup=-1"],
+    ["startup=1001y"],
+    ["startup=1,500"],
+    ["startup=1,5s"],
+    ["startup=0", "startup=0"],
+  )
+  expect read_pattern(each(Shape.all), words) fails Refusal { .. }
+}

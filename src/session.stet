@@ -114,7 +114,7 @@ fn report_on(source: Source, policies: [NamedPolicy], seed: Int) -> Text uses no
       "{heading}\n\n{report.render(policies, crashes, seed)}"
     }
     :generated(pattern) => {
-      heading = "{pattern.describe()}, seed {seed}"
+      heading = first_line(pattern.describe(), pattern.startup, seed)
       "{heading}\n\n{report.render(policies, pattern.generate(seed), seed)}"
     }
   }
