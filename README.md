@@ -52,6 +52,7 @@ terminal opens in your pager.
 | `replay steady count=20 gap=10s` | Replays evenly spaced crashes |
 | `replay random count=20 gap=10s` | Replays crashes whose gaps are from 0 to twice `gap` |
 | `replay bursts count=20 gap=10s size=5 pause=10m` | Replays bursts of `size` crashes |
+| `replay 0s 10m startup=0`, `replay steady startup=0` | Counts the time that the service takes to start up |
 | `replay` | Replays the last crashes, outages and settings again |
 | `seed`, `seed 42` | Shows or sets the seed, which starts at 1 |
 | `help`, `quit` | |
@@ -99,11 +100,12 @@ The replay prints:
   then. If a listed crash comes sooner, or at that moment, only the listed one happens. The supervisor
   can't tell these crashes from others, so n, delays, jitter and marks follow the same rules.
 - A failed start serves nobody, so its time until it crashes counts as downtime, along with the delays.
-- The service is *back at* the first restart, at or after TO, that isn't a failed start. The *lag* is
-  from TO until then, and the summary has the worst one.
+- The service is *back at* the first moment, at or after TO, when it begins to serve. With no `startup`,
+  that's the first restart from TO on that isn't a failed start. The *lag* is from TO until then, and the
+  summary has the worst one.
 - If a policy would make over 1,000,000 failed starts, the replay is refused, and that policy is named.
 
-A list takes two settings. Each may stand anywhere in it, once, and patterns take neither.
+A list takes two settings for outages. Each may stand anywhere in it, once, and patterns take neither.
 - `life=TIME` is how long a start lasts in an outage: 1s by default, and at least 1ms.
 - `join=TIME` replaces each run of listed crashes, each at most TIME after the one before, by an outage
   from its first to its last. A run that's all at one instant stays as it is. The report's first line
@@ -111,6 +113,34 @@ A list takes two settings. Each may stand anywhere in it, once, and patterns tak
 
 `join` can only estimate when an outage ended. A history shows the last crash, and not when the cause
 went away, which may have been any time up to the next start. If you know when, write `FROM..TO`.
+
+## Starting up
+
+A service may need a while after each restart before it serves anyone. Give that as `startup=TIME`:
+
+    policy eager base=100ms
+    policy patient base=5s
+    replay 0s 10m 20m startup=20s
+
+The report begins:
+
+    3 crashes, startup=20s, seed 1
+
+    policy   restarts  skipped  downtime  crash-looping
+    eager           3        0    1m0.3s  never
+    patient         3        0     1m15s  never
+
+Without `startup`, those downtimes would be 300ms and 15s.
+
+- It may stand anywhere in a list, or among a pattern's settings, once. A bare `replay` repeats it, and
+  a new list or pattern starts from 0. At 0 the first line leaves it out.
+- Time spent starting up counts as downtime, and after an outage the service is only back once a
+  start-up has run to its end.
+- A crash cuts a start-up short, and only the time until then counts. One at the very millisecond when
+  a start-up ends finds the service back, unless an outage begins then.
+- A failed start never serves, so it's down until it crashes, however short `startup` is.
+- The supervisor knows nothing of it. A crash during a start-up causes a restart like any other, and each
+  timeline's table, and the summary's restarts, skipped and crash-looping, are as they'd be without it.
 
 ## What's proved
 
@@ -173,7 +203,7 @@ its range would stop the program, and the tests try the largest values.
 - That the seed reaches the jitter and the random gaps, that each uses its whole range, and that one
   doesn't echo the other.
 - That the crashes which a policy met in outages, replayed as a plain list with the same seed, give it
-  the same restarts, delays and marks.
+  the same restarts, delays and marks. That's promised only for times that a list can hold.
 - The text of the report: its first line, the summary, the row numbers and the remarks such as
   CRASH-LOOPING. Generated reports are read back and compared with their timelines, and the first
   example above is compared in full.

@@ -656,6 +656,7 @@ test "empty input, help and a wrong argument" with scenarios {
     expect run_script("policies") == CommandResult { stdout: "no policies yet\n" }
     expect run_script("help").stdout.contains("replay bursts")
     expect run_script("help").stdout.contains("can only estimate when an outage ended")
+    expect run_script("help").stdout.contains("`startup` is how long after a restart")
     expect run_command("--help").stdout.contains("usage")
     expect run_command("extra").exit_code == 2
   })

@@ -22,6 +22,8 @@ const help = """
   replay random count=20 gap=10s
   replay bursts count=20 gap=10s size=5 pause=10m
                        replay a generated pattern
+  replay ... startup=0
+                       count the time that the service takes to start up
   replay               replay the last crashes, outages and settings again
   seed [NUMBER]        show or set the seed for jitter and random patterns
   help                 show this
@@ -35,7 +37,7 @@ const help = """
   An outage includes FROM but not TO, and FROM acts as a listed crash. A restart
   in an outage is a failed start: it crashes `life` later, or at a listed crash
   if that's sooner, and counts as downtime until then. The service is back at
-  the first restart from TO on that isn't a failed start, and the lag is from TO
+  the first moment from TO on when it begins to serve, and the lag is from TO
   until then. A replay is refused if a policy would make over 1,000,000 failed
   starts. Outages that overlap or touch become one.
 
@@ -44,6 +46,12 @@ const help = """
   can only estimate when an outage ended, since a history shows the last crash
   and not when the cause went away. `life` (at least 1ms) and `join` can each
   stand anywhere in a list, once, and patterns take neither.
+
+  `startup` is how long after a restart the service begins to serve. That time
+  counts as downtime and adds to the lag. A crash cuts a start-up short, and a
+  failed start never serves. The supervisor knows nothing of it, so restarts,
+  delays and marks stay the same. It can stand anywhere in a list, or among a
+  pattern's settings, once.
 
   """
 

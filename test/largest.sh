@@ -58,3 +58,10 @@ echo 'policy a base=1d cap=1d' > script
 { echo 'replay join=1'; seq 0 4 1999999; seq 1 4 1999999; } | tr '\n' ' ' >> script
 expect_last_line '1 0:00:00.000 0 1d 1d 24:00:00.000 1 499999 skipped'
 grep -qx '1,000,000 crashes (1,000,000 joined), 500,000 outages, life=1s, seed 1' out
+
+# None of half a million start-ups ends before the next outage, so all of those wait for the last.
+echo 'policy a base=1ms multiplier=1' > script
+{ echo 'replay join=1 startup=1000y'; seq 0 4 1999999; seq 1 4 1999999; } | tr '\n' ' ' >> script
+expect_last_line '500000 0:33:19.996 499999 1ms 1ms 0:33:19.997 75000 still looping'
+test "$(grep -c ' 8760000:33:19.997 ' out)" = 500000
+grep -Eq '^a +500000 +0 +365000d33m19.997s +365000d33m19.996s ' out
