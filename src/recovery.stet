@@ -105,3 +105,51 @@ proof fn counts_a_range(restarts: [Restart], outage: Outage, first: Int, end: In
 
   claim restarts.count(restart => outage.from <= restart.time() < outage.to) == end - first
 }
+
+// A restart from before the outage's end would have crashed by then, so it can't be the one that
+// serves.
+pub proof fn lag_has_a_startup(
+  recovery: Recovery,
+  restarts: [Restart],
+  outages: [Outage],
+  startup: Millis,
+) {
+  require is_right(recovery, restarts, outages, startup), timeline.never_overlap(restarts)
+  require timeline.is_downtime(restarts, recovery.outage.to - 1)
+  claim recovery.lag() >= startup
+
+  prove every at, restart in restarts {
+    if begins_serving(restarts, at, outages, startup) and restart.time() < recovery.outage.to {
+      restart.time() + startup < recovery.outage.to
+    }
+  } by {
+    if restart.time() + startup >= recovery.outage.to {
+      timeline.is_up_between(restarts, at, recovery.outage.to - 1)
+    }
+  }
+}
+
+// The restart that brings the service back with the longer start-up serves with the shorter too.
+pub proof fn slower_is_back_later(
+  first: Recovery,
+  second: Recovery,
+  restarts: [Restart],
+  outages: [Outage],
+  quick: Millis,
+  slow: Millis,
+) {
+  require first.outage == second.outage, quick <= slow, second.lag() >= slow
+  require is_right(first, restarts, outages, quick), is_right(second, restarts, outages, slow)
+  require timeline.never_overlap(restarts)
+  require every away in outages {
+    every time in away.from..away.to { timeline.is_downtime(restarts, time) }
+  }
+
+  claim first.back_at <= second.back_at
+
+  prove every at, restart in restarts {
+    if begins_serving(restarts, at, outages, slow) { begins_serving(restarts, at, outages, quick) }
+  } by {
+    if quick < slow { timeline.is_up_between(restarts, at, restart.time() + quick) }
+  }
+}

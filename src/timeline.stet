@@ -96,6 +96,11 @@ pub fn replay(policy: Policy, history: History, seed: Int) -> Timeline uses noth
     }
   }
 
+  // Nor is it said to be back before it has had a whole start-up since the outage ended.
+  claim if succeeds {
+    every found in result.recoveries { found.lag() >= history.startup }
+  }
+
   // A service that's down never crashes, so no downtime is counted twice.
   claim if succeeds { never_overlap(result.restarts) }
 
@@ -104,9 +109,15 @@ pub fn replay(policy: Policy, history: History, seed: Int) -> Timeline uses noth
     total_fixed(result.restarts) + total_skipped(result.restarts) == crashes.size
   }
 
-  // The service is never said to be down for longer than from its first crash to its last restart.
+  // The service is never said to be down for longer than from its first crash to its last restart,
+  // or with the start-ups, to the end of the last one.
   claim if succeeds and result.restarts.last() is some(last) {
     total_downtime(result.restarts) <= last.time() - crashes[0]
+  }
+
+  claim if succeeds and result.restarts.last() is some(last) {
+    total_downtime(result.restarts) + result.startups.sum()
+      <= last.time() + history.startup - crashes[0]
   }
 
   // The summary names the first restart that's over the burst limit, and "never" means that none
@@ -147,6 +158,17 @@ pub fn replay(policy: Policy, history: History, seed: Int) -> Timeline uses noth
 
   startups = startup.measure(restarts, history.startup)
   recoveries = recovery.measure(restarts, history.outages, history.startup)
+  prove every found in recoveries { found.lag() >= history.startup } by {
+    recovery.lag_has_a_startup(found, restarts, history.outages, history.startup)
+  }
+
+  prove if restarts.last() is some(last) {
+    total_downtime(restarts) + startups.sum() <= last.time() + history.startup - crashes[0]
+  } by {
+    startup.fits_between_crashes(startups, restarts, history.startup, restarts.size)
+    prove restarts[0].crashed_at == crashes[0]
+  }
+
   Timeline { restarts, verdicts, startups, recoveries }
 }
 
@@ -342,6 +364,31 @@ proof fn reaches_downtime(
 
 pub spec fn never_overlap(restarts: [Restart]) -> Bool {
   every at in 1..restarts.size { restarts[at - 1].down_until() <= restarts[at].crashed_at }
+}
+
+proof fn stay_in_order(restarts: [Restart], earlier: Int, later: Int) {
+  require never_overlap(restarts), 0 <= earlier <= later < restarts.size
+  decreases later - earlier
+  claim restarts[earlier].crashed_at <= restarts[later].crashed_at
+  claim restarts[earlier].down_until() <= restarts[later].down_until()
+
+  if earlier < later { stay_in_order(restarts, earlier, later - 1) }
+}
+
+// From a restart that isn't a failed start until the next crash, the supervisor sees the service
+// up.
+pub proof fn is_up_between(restarts: [Restart], at: Int, time: Int) {
+  require never_overlap(restarts), 0 <= at < restarts.size, restarts[at].down_until() <= time
+  require at + 1 == restarts.size or time < restarts[at + 1].crashed_at
+  claim not is_downtime(restarts, time)
+
+  prove every before in 0..at + 1 { restarts[before].down_until() <= time } by {
+    stay_in_order(restarts, before, at)
+  }
+
+  prove every after in at + 1..restarts.size { time < restarts[after].crashed_at } by {
+    stay_in_order(restarts, at + 1, after)
+  }
 }
 
 // The position of the first fixed crash that the first `count` restarts don't account for.
