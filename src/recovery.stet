@@ -117,16 +117,6 @@ pub proof fn lag_has_a_startup(
   require is_right(recovery, restarts, outages, startup), timeline.never_overlap(restarts)
   require timeline.is_downtime(restarts, recovery.outage.to - 1)
   claim recovery.lag() >= startup
-
-  prove every at, restart in restarts {
-    if begins_serving(restarts, at, outages, startup) and restart.time() < recovery.outage.to {
-      restart.time() + startup < recovery.outage.to
-    }
-  } by {
-    if restart.time() + startup >= recovery.outage.to {
-      timeline.is_up_between(restarts, at, recovery.outage.to - 1)
-    }
-  }
 }
 
 // The restart that brings the service back with the longer start-up serves with the shorter too.

@@ -366,29 +366,12 @@ pub spec fn never_overlap(restarts: [Restart]) -> Bool {
   every at in 1..restarts.size { restarts[at - 1].down_until() <= restarts[at].crashed_at }
 }
 
-proof fn stay_in_order(restarts: [Restart], earlier: Int, later: Int) {
-  require never_overlap(restarts), 0 <= earlier <= later < restarts.size
-  decreases later - earlier
-  claim restarts[earlier].crashed_at <= restarts[later].crashed_at
-  claim restarts[earlier].down_until() <= restarts[later].down_until()
-
-  if earlier < later { stay_in_order(restarts, earlier, later - 1) }
-}
-
 // From a restart that isn't a failed start until the next crash, the supervisor sees the service
 // up.
 pub proof fn is_up_between(restarts: [Restart], at: Int, time: Int) {
   require never_overlap(restarts), 0 <= at < restarts.size, restarts[at].down_until() <= time
   require at + 1 == restarts.size or time < restarts[at + 1].crashed_at
   claim not is_downtime(restarts, time)
-
-  prove every before in 0..at + 1 { restarts[before].down_until() <= time } by {
-    stay_in_order(restarts, before, at)
-  }
-
-  prove every after in at + 1..restarts.size { time < restarts[after].crashed_at } by {
-    stay_in_order(restarts, at + 1, after)
-  }
 }
 
 // The position of the first fixed crash that the first `count` restarts don't account for.
