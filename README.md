@@ -144,7 +144,7 @@ Without `startup`, those downtimes would be 300ms and 15s.
 
 ## What's proved
 
-For every policy, seed and history of crashes and outages, in the timeline that's computed:
+For every policy, seed, start-up time and history of crashes and outages, in the timeline that's computed:
 - A delay before jitter is exactly base × multiplier ^ n, rounded down to a millisecond, or the cap if
   that's less. It never shrinks as n grows.
 - Jitter keeps a delay within its fraction, and never below zero.
@@ -155,9 +155,16 @@ For every policy, seed and history of crashes and outages, in the timeline that'
 - The failed starts are exactly the restarts in an outage. Each crashes `life` later, unless a listed
   crash or an outage's start comes first, and there's no other kind of crash.
 - Every moment of an outage is downtime, and no moment counts twice. The downtime is the sum of the
-  delays and the failed starts' times, and never more than the time from the first crash to the last
-  restart.
+  delays, the failed starts' times and the other restarts' start-ups. It's never more than the time from
+  the first crash to the end of the last start-up.
+- A restart that isn't a failed start spends `startup` starting up, or until the next crash if that's
+  sooner.
 - Each outage's failed starts, back at and lag are as described above, and the worst lag is the longest.
+  The service is never back during an outage, and a lag is never less than `startup`.
+- A start-up time never changes the restarts, their delays or their marks, or whether there are too many
+  failed starts.
+- With everything else the same, a longer start-up never gives less downtime, less lag for any outage or
+  a smaller worst lag.
 - It has at most 1,000,000 failed starts, and a history with no outage is never refused. That a replay
   within the limit always goes through is only tested.
 - The summary's time of declaration is that of the first restart over the limit, and there's none
@@ -200,6 +207,8 @@ its range would stop the program, and the tests try the largest values.
 
 - Reading what you type and passing it to the session, the prompts and the menu, and that a good
   command is carried out.
+- That the `startup` that you type is the one that's replayed, and that it moves no listed or generated
+  crash.
 - That the seed reaches the jitter and the random gaps, that each uses its whole range, and that one
   doesn't echo the other.
 - That the crashes which a policy met in outages, replayed as a plain list with the same seed, give it
