@@ -148,10 +148,12 @@ For every policy, seed, start-up time and history of crashes and outages, in the
 - A delay before jitter is exactly base × multiplier ^ n, rounded down to a millisecond, or the cap if
   that's less. It never shrinks as n grows.
 - Jitter keeps a delay within its fraction, and never below zero.
-- A restart is marked crash-looping if and only if the count in its trailing window is over the burst
-  limit, and is a declaring one if and only if that count would be within the limit without it.
-- Each listed crash that wasn't joined, and each outage's start, either causes one restart or fell while
-  the service was down. Those that cause a restart and those that are skipped add up to all of them.
+- A restart is marked exactly when the count in its trailing window is over the burst limit. The mark is
+  `CRASH-LOOPING` if this restart took the count over, and otherwise `still looping`.
+- The service is first declared crash-looping at the first restart that's over the limit, and never if
+  there's none.
+- Each listed crash that wasn't joined, and each outage's start, is counted once. It causes one restart,
+  or is skipped because the service was waiting for one.
 - The failed starts are exactly the restarts in an outage. Each crashes `life` later, unless a listed
   crash or an outage's start comes first, and there's no other kind of crash.
 - Every moment of an outage is downtime, and no moment counts twice. The downtime is the sum of the
@@ -165,29 +167,23 @@ For every policy, seed, start-up time and history of crashes and outages, in the
   failed starts.
 - With everything else the same, a longer start-up never gives less downtime, less lag for any outage or
   a smaller worst lag.
-- It has at most 1,000,000 failed starts, and a history with no outage is never refused. That a replay
-  within the limit always goes through is only tested.
-- The summary's time of declaration is that of the first restart over the limit, and there's none
-  only if no restart is over.
-- Computing it ends, and nothing in it overflows. The proof leaves out running out of memory or stack.
+- A timeline has at most 1,000,000 failed starts, and a history with no outage is never refused. That one
+  with outages goes through whenever it's within that limit is only tested.
+- Computing a timeline always ends, and never overflows. It could still run out of memory or stack.
 
-For the crashes that go in:
-- In a list that's accepted, the crashes that are kept and those that are joined add up to those listed.
-  If none is joined, as with no `join`, it's sorted with no crash lost, repeated or moved.
-- Merged outages cover exactly the moments that those given to the merge did, and none overlap or touch.
-- Joining removes exactly the crashes that have another within its time, at a different instant, and
-  adds to the outages exactly the moments between such crashes.
-- Splitting the line into words, reading each, passing the outages and settings on, and that a good list
-  is accepted are only tested.
+For the crashes that go in, once your line has been split into words and each has been read:
+- Every crash in an accepted list is either kept or joined. If none is joined, as with no `join`, they're
+  sorted with none lost, repeated or moved.
+- Merging outages adds no moment and loses none, and leaves no two that overlap or touch.
+- `join` removes exactly the crashes that have another within its time, at a different instant. It adds
+  to the outages exactly the moments between two crashes that are that close.
 - A pattern has `count` crashes from time zero, and each gap is one that its shape allows. It's never
   refused if it would fit in 1000 years with every gap at its longest.
 
 For the report:
-- Each policy that's handed to the report gets the tables of its own outages and timeline, whichever
-  others are there. Handing it the picked policies and the history is only tested.
-- The timeline's rows are one for each restart, with its crash time, n, backoff, delay, restart time and
-  count under the right headings. The outages' are one for each, with its ends, failed starts, back at
-  and lag. Writing a value as text and laying out all the rows are only tested.
+- Each policy in a report gets the tables of its own outages and timeline, whichever others are there.
+- Each restart gets one row, with its crash time, n, backoff, delay, restart time and count under the
+  right headings. So does each outage, with its ends, failed starts, back at and lag.
 - A report depends only on the picked policies, the list or pattern, and the seed. The compiler also
   checks that it reads no clock, outside randomness or other input.
 
@@ -205,17 +201,18 @@ its range would stop the program, and the tests try the largest values.
 
 ## What's only tested
 
-- Reading what you type and passing it to the session, the prompts and the menu, and that a good
-  command is carried out.
-- That the `startup` that you type is the one that's replayed, and that it moves no listed or generated
-  crash.
+- Reading what you type: splitting a line into words, reading each value, the prompts and the menu.
+- That a good command is carried out, and a good list is accepted.
+- That the report is made from the policies that you picked, and the crashes, outages and settings that
+  you typed, including `startup`.
+- That `startup` moves no listed or generated crash.
 - That the seed reaches the jitter and the random gaps, that each uses its whole range, and that one
   doesn't echo the other.
 - That the crashes which a policy met in outages, replayed as a plain list with the same seed, give it
   the same restarts, delays and marks. That's promised only for times that a list can hold.
-- The text of the report: its first line, the summary, the row numbers and the remarks such as
-  CRASH-LOOPING. Generated reports are read back and compared with their timelines, and the first
-  example above is compared in full.
+- Printing the report: its first line, the summary, the row numbers, the remarks such as CRASH-LOOPING,
+  writing each value as text and laying out the rows. Generated reports are read back and compared with
+  their timelines, and the first example above is compared in full.
 - When the pager opens, that it's given the whole report, and what happens when it fails or you leave it.
 
 `stet prove` checks the proofs, and `stet test --scripts` runs the tests. The scripts that use a
