@@ -50,3 +50,61 @@ These follow README.md or NOTES.md, or could be wanted, but each could hurt a us
    as one time.
 5. **Ctrl-C while a replay is being computed loses every policy,** though anywhere else it only cancels.
    Ten policies on a million crashes take 9 s and 1.7 GB.
+
+## 2027-01-07, at 18ef37e
+Three small bugs, in how text gets in and out. Again I found none in the timelines. The code hasn't
+changed since the review above, so its bugs and questions still stand.
+
+### What I tried
+- 1,500 random cases, each checked four ways, and all agreed: timestamps in mixed zones across 1970
+  against plain times, the crashes that a policy met against a plain list (NOTES.md's rule 8), a pattern
+  against its own times, and a fresh session against one with other policies, seeds and replays before.
+- About 90 more odd values, such as signs, ISO lengths, fractions of large units and other scripts'
+  digits. Also the slowest multiplier in a 1000-year outage (0.4 s), closed, full and UTF-16 streams, and
+  the program piped into itself. None panicked.
+- In tmux: marked pastes of up to 250,000 timestamps (4 s, none lost), control characters in a paste,
+  recalling a paste, typing ahead, Ctrl-Z in a question, the menu and the pager, the menu's filter, a
+  12×3 window, a piped script with a pager, and `| tee`. Also a terminal that hangs up.
+
+### Bugs, worst first
+1. **A long list that's pasted while a replay is being computed loses its end, with no warning.** Start
+   `tmp/main > out` on a terminal that marks pastes, and type:
+
+       policy a base=0
+       policy b base=0
+       policy c base=0
+       replay steady count=1000000
+
+   Before the prompt comes back, paste the line that `echo replay $(seq -f %gs 0 10 9990)` prints, and
+   press Enter.
+   - Right: `1,000 crashes`, as when it's pasted at the prompt, or else a refusal. With `TERM=dumb` it's
+     refused, "since the terminal may have cut it".
+   - Seen, 5 times in 5: a report on `700 crashes`, the last at 6990s. Only the line's first 4,095 bytes
+     were replayed. It happens with `tmp/main | tee log` too.
+
+2. **With `tmp/main | tee log`, the report on the screen is usually unreadable.** On a terminal, type
+   `policy web base=0`, and then `replay 0s 5s 20s` a few times.
+   - Right: the table that `log` gets, which is intact.
+   - Seen, in 23 of 30 replays of 3 to 300 crashes: each line starts in the column where the one before
+     ended, so the rows wrap and no figure is under its heading.
+
+3. **A number with a comma is split in two if it has a plus sign.**
+
+       policy a
+       replay +0s +1,5s +12,25s
+
+   - Right: a refusal. `+1.5s` is read as a time, and NOTES.md says that what could be one number, such
+     as `1,5s`, is refused.
+   - Seen: `5 crashes`, at 0s, 1ms, 12ms, 5s and 25s.
+   - Likewise `replay 0s 1m startup=+1,500` gives `3 crashes, startup=1ms`, and
+     `replay 0s..10m life=+1,5s` gives `life=1ms` and an extra crash.
+
+### For the owner to decide
+1. **A paste that arrives while a replay is being computed isn't marked, on any terminal.** So NOTES.md's
+   rules for pastes don't hold then: a column replays only its first crash, and a `replay` still runs
+   after a refused `policy` line. If the report opens in the pager, `less` takes the paste as its keys.
+2. **A plus sign is ignored.** `replay 10m..+15m` is an outage that ends at 15m, though it reads as one
+   that lasts 15m.
+3. **A decimal comma with no unit parts two words.** `replay 0s 1m startup=0,500` has no start-up and an
+   extra crash at 500ms, and `startup=1,5` is 1ms and a crash at 5ms. Among a pattern's settings, a number
+   with a comma is refused.
