@@ -65,9 +65,10 @@ Commands can be piped in too, and then the first mistake ends the run with exit 
 
     printf 'policy web jitter=0.1\nreplay random count=50\n' | tmp/main
 
-Piped times have to be on the `replay` line. If a file has a column of them, put it there like this:
+Piped times have to be on the `replay` line. If a file has a column of them, put it there like this,
+which takes out each line's comment before it joins the lines:
 
-    { echo 'policy web'; printf 'replay '; tr '\r\n' '  ' < crashes.txt; } | tmp/main
+    { echo 'policy web'; printf 'replay '; tr '\r' '\n' < crashes.txt | cut -d '#' -f 1 | tr '\n' ' '; } | tmp/main
 
 ## Outages
 

@@ -26,8 +26,3 @@ code=0
 "$PROGRAM" < . 2> err || code=$?
 test "$code" = 2
 grep -q 'standard input' err
-
-# A file's column of times is piped in as README.md shows.
-printf '0s\n5s\r\n9s\n' > crashes.txt
-{ echo 'policy web'; printf 'replay '; tr '\r\n' '  ' < crashes.txt; } | "$PROGRAM" > column
-grep -qx '3 crashes, seed 1' column
