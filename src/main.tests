@@ -613,6 +613,32 @@ test "a number with a comma is refused in an outage or a setting too" with scena
   })
 }
 
+fn comma_refusal(word: Str) -> CommandResult {
+  CommandResult {
+    exit_code: 1,
+    stdout: "web: base=1s multiplier=2 cap=1m jitter=0 burst=5 window=5m\n",
+    stderr: "backoff: line 2: '{word}' could be one time or several, "
+      + "so drop the comma or put a space after it\n",
+  }
+}
+
+test "a comma between two digits is refused, whatever else is in the word" with scenarios {
+  (others, word) = each(
+    ("0s 1m", "startup=1,500,life=2s"),
+    ("0s 1m", "startup=0,500"),
+    ("0s 1m", "startup=+1,500"),
+    ("", "0s..1,5s,10s..20s"),
+    ("+0s", "+1,5s"),
+    ("", "1,000,2,000"),
+    ("", "0,1000,5000"),
+    ("", "0..100,200..300"),
+    ("", "2026-03-01T09:30:00,500Z"),
+  )
+  with_tool(() => {
+    expect run_script("policy web\nreplay {others} {word}\n") == comma_refusal(word)
+  })
+}
+
 test "commas part outages and settings as spaces do" with scenarios {
   list = each(
     "0..100,200..300",
