@@ -639,6 +639,46 @@ test "a comma between two digits is refused, whatever else is in the word" with 
   })
 }
 
+// Every way to begin or end an entry, in lists that are accepted when spaces part them.
+const time_entries =
+  "0 1500 +2000 12.25s +30s 0..100 10s..20000 200..300 life=1500 join=25ms startup=+1500"
+
+const stamp_entries = "2026-03-01T09:30:00Z 2026-03-01T09:30:00.25+01:00 2026-03-01T09:30:00-0130 "
+  + "2026-03-01T09:00:00Z..2026-03-01T11:00:00+01 startup=1500 life=20s"
+
+test "a comma put into any number of a list never gives a report" with scenarios {
+  list = Text(each(time_entries, stamp_entries[..]))
+  at = each(1..list.size)
+  if not list[at - 1].is_digit() or not list[at].is_digit() { return }
+
+  with_comma = "{list[..at]},{list[at..]}"
+  typed = each(with_comma, with_comma.replace("s ", "s,").replace("Z ", "Z,"))
+  with_tool(() => {
+    expect run_script("policy web\nreplay {list}\n").exit_code == 0
+    result = run_script("policy web\nreplay {typed}\n")
+    expect result.exit_code == 1 and result.stdout.lines().size == 1
+  })
+}
+
+test "a comma parts any two entries, unless it's between digits and not after a timestamp"
+    with scenarios {
+  entries = Text(each(time_entries, stamp_entries[..])).words().map(word => Text(word))
+  before = entries[each(0..entries.size)]
+  after = entries[each(0..entries.size)]
+  is_between_digits = before[before.size - 1].is_digit() and after[0].is_digit()
+  with_tool(() => {
+    spaced = run_script("policy web\nreplay {entries[0]} {before} {after}\n")
+    expect spaced.exit_code == 0 or spaced.stderr.contains("is given twice")
+    expect run_script("policy web\nreplay {entries[0]} {before}, {after}\n") == spaced
+    expect run_script("policy web\nreplay {entries[0]} {before},{after}\n")
+      == if is_between_digits and not before.has(':') {
+        comma_refusal("{before},{after}")
+      } else {
+        spaced
+      }
+  })
+}
+
 test "commas part outages and settings as spaces do" with scenarios {
   list = each(
     "0..100,200..300",
