@@ -23,6 +23,7 @@
    gives it the same restarts, delays and marks. That's promised only for times that a list can hold.
 9. A start-up time never changes my restarts, delays or marks.
 10. With everything else the same, a longer start-up never shows me less downtime or less lag.
+11. A comma inside a number never gives me a crash that I didn't list.
 
 ## Other rules
 - A crash doesn't count among its own consecutive failures, so the first restart waits the base delay.
@@ -45,9 +46,8 @@
   in memory.
 - Crash times can be in any order, and can repeat. One list can't mix times and timestamps.
 - Timestamps are shown in UTC, and a fraction of a millisecond in one is dropped.
-- A comma parts words as a space does, but what could be one number, such as `1,000`, `100,200,300` or
-  `1,5s`, is refused. So it is at an end of an outage, and as the value of `life`, `join` or
-  `startup`.
+- A comma parts words as a space does. README.md says when one is refused in a list. Elsewhere, what
+  looks like one number, such as `1,000` or `1,5s`, is refused, but `pick 1,2` is two names.
 - A word that begins with `#` starts a comment.
 - In pasted text, a line that doesn't begin with a command continues the one before. A mistake drops
   the rest of the paste.

@@ -61,6 +61,10 @@ Any `SETTING=VALUE` can be left out, and the values shown are the defaults, exce
 joined without `join`. A time is written as `250ms`, `1.5s` or `1h30m`, and a plain number is
 milliseconds. Ctrl-C while a replay is being computed ends the shell, and the policies are lost.
 
+Spaces or commas part a list's entries. But in a list, settings included, a comma with a digit directly
+on each side is refused, unless it directly follows a whole timestamp, zone and all. So write `1500` for
+`1,500`, and `0, 1000, 5000` or `0s,1s,5s` for `0,1000,5000`.
+
 Commands can be piped in too, and then the first mistake ends the run with exit code 1:
 
     printf 'policy web jitter=0.1\nreplay random count=50\n' | tmp/main

@@ -86,13 +86,6 @@ pub fn read_list(words: [Text]) -> History {
     every word in words { is_readable(word, result.origin) }
   }
 
-  if words.first_where(word => word.has(',')) is some(unclear) {
-    refuse(
-      "crash time: '{unclear}' could be one time or several, "
-        + "so write a number with no comma, or put a space after each"
-    )
-  }
-
   settings =
     values.read_assignments(words.filter(word => is_setting(word)), ["life", "join", "startup"])
   if 0 < settings.size == words.size {

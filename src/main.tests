@@ -583,8 +583,8 @@ test "a number that's written with a comma isn't replayed as two crashes" with s
     result = run_script("policy a\nreplay 0 {time}\n")
     expect result.exit_code == 1
     expect result.stderr
-      == "backoff: line 2: crash time: '{time}' could be one time or several, "
-        + "so write a number with no comma, or put a space after each\n"
+      == "backoff: line 2: '{time}' could be one time or several, "
+        + "so drop the comma or put a space after it\n"
   })
 }
 
@@ -632,6 +632,10 @@ test "a comma between two digits is refused, whatever else is in the word" with 
     ("", "1,000,2,000"),
     ("", "0,1000,5000"),
     ("", "0..100,200..300"),
+    ("", "0,5000..9000"),
+    ("", "1,5..9"),
+    ("", "0..5,10s..20s,1m"),
+    ("", "5,life=2,0..9,join=3s"),
     ("", "2026-03-01T09:30:00,500Z"),
   )
   with_tool(() => {
@@ -681,11 +685,11 @@ test "a comma parts any two entries, unless it's between digits and not after a 
 
 test "commas part outages and settings as spaces do" with scenarios {
   list = each(
-    "0..100,200..300",
-    "0,5000..9000",
-    "1,5..9",
-    "0..5,10s..20s,1m",
-    "5,life=2,0..9,join=3s",
+    "0..100ms,200..300",
+    "0s,5000..9000",
+    "1ms,5..9",
+    "0..5ms,10s..20s,1m",
+    "5,life=2ms,0..9,join=3s",
     "5,startup=2s,9s",
   )
   with_tool(() => {
@@ -699,11 +703,46 @@ test "commas part any list that can't be one number" (times: List<Millis>) with 
   plain = ["0"] + times.map(ms => "{ms}")
   with_units = ["1ms"] + times.map(ms => "{ms}ms")
   stamps: List<Text> = ["2026-03-01T09:30:00+01:00", "2026-03-01T09:30:12Z"]
-  (words, comma) = each((plain, ","), (plain[1..] + ["5"], ", "), (with_units, ","), (stamps, ","))
+  (words, comma) = each((plain, ", "), (plain[1..] + ["5"], ", "), (with_units, ","), (stamps, ","))
   with_tool(() => {
     spaced = run_script("policy a\nreplay {words.join(" ")}\n")
     expect spaced.exit_code == 0
     expect run_script("policy a\nreplay {words.join(comma)}\n") == spaced
+  })
+}
+
+test "commas part a list with units, settings, a comment or timestamps" with scenarios {
+  (list, heading) = each(
+    (
+      "0..5s,20s, 30000, 40000..42000,startup=500,life=2s,60s..61000 # 1,500 users",
+      "2 crashes, 3 outages, life=2s, startup=500ms, seed 1",
+    ),
+    (
+      "2026-03-01T09:30:00+01:00,2026-03-01T09:30:12+01:00,2026-03-01T08:31:00Z,2026-03-01T08:40:00Z",
+      "4 crashes, seed 1",
+    ),
+    ("0,,5 ,9,#1,500", "3 crashes, seed 1"),
+  )
+  with_tool(() => {
+    result = run_script("policy web\nreplay {list}\n")
+    expect result.exit_code == 0 and result.stdout.lines()[1] == heading
+    expect result == run_script("policy web\nreplay {list.replace(",", " ")}\n")
+  })
+}
+
+test "the rule for commas holds however a list begins, and on each line of a paste" with scenarios {
+  with_tool(() => {
+    expect run_script("policy web\nreplay,0,5\n") == comma_refusal("replay,0,5")
+    paste = "policy web base=1s\nreplay\n0s\n0,5\n9s\n"
+    press(start_shell(), "\u{1b}[200~{paste}\u{1b}[201~\r", "'0,5' could be one time or several")
+  })
+}
+
+test "the rule for a list's commas doesn't reach patterns or other commands" with scenarios {
+  with_tool(() => {
+    expect run_script("policy 1\npolicy 2\npick 1,2\n").stdout.ends_with("comparing 1, 2\n")
+    expect run_script("seed 1,000\n").stderr.contains("seed: can't read '1,000'")
+    expect run_script("policy a\nreplay steady startup=1,500\n").stderr.contains("startup: '1,500'")
   })
 }
 

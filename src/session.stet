@@ -125,13 +125,18 @@ fn first_line(description: Str, startup: Millis, seed: Int) -> Text {
   "{description}, startup={format_millis(startup)}, seed {seed}"
 }
 
+// Whether the words after `replay` are a list, and not a pattern or a try at one's name.
+pub fn is_list(words: [Text]) -> Bool {
+  words.first() is some(first) and not first.bytes.all(byte => byte.is_letter())
+}
+
 fn read_source(words: [Text]) -> Source? {
   first = try words.first()
   if Shape.from_name(first) is some(shape) {
     return :generated(pattern.read_pattern(shape, words[1..]))
   }
 
-  if first.bytes.all(byte => byte.is_letter()) {
+  if not is_list(words) {
     refuse("'{first}' isn't one of these patterns: {Shape.all.map(shape => shape.name).join(", ")}")
   }
 

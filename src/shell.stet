@@ -1,9 +1,10 @@
 // The shell's commands.
+import time
 import unicode
 import ./dialog { Canceled, Dialog }
 import ./policy { Policy }
 import ./policy_text { Field }
-import ./session { Session }
+import ./session { Session, is_list }
 import ./values { Refusal, refuse }
 
 const help = """
@@ -59,27 +60,32 @@ type Command = policy | policies | pick | replay | seed | help | quit
 
 pub type Next = carry_on | stop
 
+// A command's words. `unclear` is the first text between spaces that has a comma inside a number.
+data Typed { words: List<Text> = [], unclear: Text? = none }
+
 // Reads the next input and carries it out.
 pub fn step(edit session: Session, edit user: Dialog) -> Next {
   input = user.read_command() else return :stop
-  for words in split_commands(input) {
-    if run_command(edit session, user, words) is :stop { return :stop }
+  for typed in split_commands(input) {
+    if run_command(edit session, user, typed) is :stop { return :stop }
   }
 
   :carry_on
 }
 
-// Returns the words of each command. In pasted text, a line that doesn't begin with a command
-// continues the one before, so that a column of crash times can follow `replay`.
-fn split_commands(input: Str) -> List<List<Text>> {
-  var commands = List<List<Text>>()
+// In pasted text, a line that doesn't begin with a command continues the one before, so that a
+// column of crash times can follow `replay`.
+fn split_commands(input: Str) -> List<Typed> {
+  var commands = List<Typed>()
   for line in input.lines() {
-    words = split_words(line)
-    first = words.first() else continue
+    typed = split_words(line)
+    first = typed.words.first() else continue
     if commands.is_empty() or Command.from_name(first) is not none {
-      commands.push(words)
+      commands.push(typed)
     } else {
-      commands[commands.size - 1].extend(words)
+      edit continued = commands[commands.size - 1]
+      continued.words.extend(typed.words)
+      if continued.unclear is none { continued.unclear = typed.unclear }
     }
   }
 
@@ -87,28 +93,49 @@ fn split_commands(input: Str) -> List<List<Text>> {
 }
 
 // Words are parted by spaces or commas. One that begins with # starts a comment.
-fn split_words(line: Str) -> List<Text> {
-  var words = List<Text>()
+fn split_words(line: Str) -> Typed {
+  var typed = Typed {}
   for spaced in line.words() {
-    for word in split_at_commas(spaced.trim_chars(",")) {
-      if word.starts_with("#") { return words }
-      if not word.is_empty() { words.push(word) }
+    text = spaced.trim_chars(",")
+    if typed.unclear is none and has_comma_in_number(text) { typed.unclear = Text(text) }
+    for word in split_at_commas(text) {
+      if word.starts_with("#") { return typed }
+      if not word.is_empty() { typed.words.push(word) }
     }
   }
 
-  words
+  typed
 }
+
+// Whether a comma that's not in a comment has a digit on each side, and doesn't end a timestamp.
+fn has_comma_in_number(text: Str) -> Bool {
+  var before: Str = ""
+  for after in text.split(',') {
+    if after.starts_with("#") { return false }
+    if is_digit_at(before, before.size - 1) and is_digit_at(after, 0) {
+      (_, outage_end) = before.cut_text("..")
+      if time.parse(outage_end else before) is none { return true }
+    }
+
+    before = after
+  }
+
+  false
+}
+
+fn is_digit_at(text: Str, at: Int) -> Bool { text.get(at) is some(byte) and byte.is_digit() }
 
 const digits = ascii_set("0123456789")
 
-// What could be one number, such as 61,500 or 1,5s, is left whole, so that it's refused.
+// What looks like one number, as in `seed 61,500` or `steady startup=1,5s`, is left whole, so that
+// its refusal can quote it. A list has the stricter rule of `has_comma_in_number`.
 fn split_at_commas(text: Str) -> List<Str> {
   if text.has(',') and outer_values(text).any(could_be_one_number) { return [text] }
   text.split(',').list()
 }
 
 // Returns the text, or the values that stand first and last in it if it has outages or a list's
-// settings. A comma between those has to part two words, as in 0..100,200..300.
+// settings.
 fn outer_values(text: Str) -> List<Text> {
   marked = text.replace("life=", "..").replace("join=", "..").replace("startup=", "..")
   pieces = marked.split_text("..").map(part => Text(part))
@@ -128,15 +155,19 @@ fn could_be_one_number(text: Text) -> Bool {
 
 fn is_digits(text: Str) -> Bool { 0 < text.size == text.bytes.skip(0, digits) }
 
-fn run_command(edit session: Session, user: Dialog, words: [Text]) -> Next {
+fn run_command(edit session: Session, user: Dialog, typed: Typed) -> Next {
   // A command that's refused or canceled changes nothing.
   claim if fails Refusal(_) or fails Canceled(_) { identical(session, old session) }
 
-  name = words[0]
+  name = typed.words[0]
   command = Command.from_name(name) else refuse("'{name}' isn't a command, so try: help")
-  arguments = words[1..]
+  arguments = typed.words[1..]
   if command is :policies | :help | :quit and not arguments.is_empty() {
     refuse("{name} takes nothing after it")
+  }
+
+  if command is :replay and is_list(arguments) and typed.unclear is some(text) {
+    refuse("'{text}' could be one time or several, so drop the comma or put a space after it")
   }
 
   match command {
