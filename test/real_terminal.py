@@ -1,4 +1,5 @@
 # Runs the built program on a real terminal, for the scripts beside this file.
+import contextlib
 import os
 import pty
 import signal
@@ -13,11 +14,13 @@ signal.alarm(60)  # A hang fails the test.
 
 
 class Shell:
-    def __init__(self, **variables):
+    def __init__(self, redirect="", **variables):
+        """`redirect` says where the output goes, as in "> out" or "| tee log"."""
         self.pid, self.terminal = pty.fork()
         if self.pid == 0:
             termios.tcsetwinsize(0, (24, 80))
-            os.execve(PROGRAM, [PROGRAM], {**os.environ, **variables})
+            command = f'exec "$PROGRAM" {redirect}'
+            os.execve("/bin/sh", ["sh", "-c", command], {**os.environ, **variables})
 
         self.screen = b""
         self.press(b"", b"backoff>")
@@ -36,6 +39,9 @@ class Shell:
 
     def leave(self, keys=b"quit\r"):
         self.press(keys)
+        with contextlib.suppress(OSError):  # which is how Linux says that the terminal has closed
+            while shown := os.read(self.terminal, 65536):
+                self.screen += shown
         code = os.waitstatus_to_exitcode(os.waitpid(self.pid, 0)[1])
         if code != 0:
             sys.exit(f"the shell exited with {code}")
