@@ -23,3 +23,27 @@ def paste_during_replay(count, redirect, early, late=b"", **variables):
 THOUSAND = b"replay " + b" ".join(b"%ds" % time for time in range(0, 10_000, 10))
 outcome = paste_during_replay(1_000_000, "> out", THOUSAND + b"\r")
 assert outcome in [([b"1,000"], False), ([], True)], outcome
+
+# Wherever one of these lines is cut, what's left is a valid command, without its last crash.
+# Only a line that may have been cut can be refused.
+for size in [100, 4096, 9000]:
+    line = b"replay 0".ljust(size - 1) + b"7"
+    whole, refused = ([b"2"], False), ([], True)
+    allowed = [whole, refused] if size >= 4095 else [whole]
+    for redirect in ["> out", "| cat > out"]:
+        for early, late in [(line + b"\r", b""), (line, b"\r"), (b"seed\r" + line + b"\r", b"")]:
+            outcome = paste_during_replay(100_000, redirect, early, late)
+            assert outcome in allowed, (size, redirect, early[:8], late, outcome)
+
+    # This pager takes all the keys that are waiting, as less does.
+    pager = "cat >> out; exec < /dev/tty; stty -icanon min 0; cat > /dev/null; stty icanon"
+    outcome = paste_during_replay(1_000_000, "", line + b"\r", PAGER=pager)
+    assert outcome in allowed, (size, "pager", outcome)
+
+# The terminal may not have stopped marking pastes yet, and may then drop the mark at the end.
+outcome = paste_during_replay(100_000, "> out", b"\x1b[200~" + THOUSAND + b"\x1b[201~\r")
+assert outcome in [([b"1,000"], False), ([], True)], outcome
+
+# Up doesn't bring back a line that was cut.
+counts, _ = paste_during_replay(100_000, "> out", THOUSAND + b"\r", b"\x1b[A\r")
+assert set(counts) <= {b"1,000"}, counts
