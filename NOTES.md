@@ -24,6 +24,7 @@
 9. A start-up time never changes my restarts, delays or marks.
 10. With everything else the same, a longer start-up never shows me less downtime or less lag.
 11. A comma inside a number never gives me a crash that I didn't list.
+12. A list that I give on one line is replayed whole, or refused.
 
 ## Other rules
 - A crash doesn't count among its own consecutive failures, so the first restart waits the base delay.
@@ -49,11 +50,9 @@
 - A comma parts words as a space does. README.md says when one is refused in a list. Elsewhere, what
   looks like one number, such as `1,000` or `1,5s`, is refused, but `pick 1,2` is two names.
 - A word that begins with `#` starts a comment.
-- In pasted text, a line that doesn't begin with a command continues the one before. A mistake drops
-  the rest of the paste.
+- In a paste that the terminal marks, a line that doesn't begin with a command continues the one before,
+  and a mistake drops the rest of the paste.
 - A new policy is picked at once. Changing a policy keeps the settings that aren't given.
-- On a terminal that can't run the line editor, such as `TERM=dumb`, a line of 4,095 bytes or more is
-  refused, since the terminal may have cut it.
 - Piped commands are never prompted: `policy NAME` takes the defaults, and `pick` needs names.
 - Piped crash times have to be on the `replay` line. A column of them is a mistake, and no command
   reads a file.

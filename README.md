@@ -74,6 +74,21 @@ which takes out each line's comment before it joins the lines:
 
     { echo 'policy web'; printf 'replay '; tr '\r' '\n' < crashes.txt | cut -d '#' -f 1 | tr '\n' ' '; } | tmp/main
 
+## Pasting
+
+You can paste several commands at the prompt, or a column of times after `replay`, however long. But a
+paste that comes before the prompt, or that the terminal doesn't mark, is taken line by line, like typing.
+
+Unless the line editor is reading, a terminal keeps only the first 4,095 bytes of a line. So a line of
+4,095 bytes or more is refused, since it may have been cut:
+- if that much of it came before the prompt, as during a replay. Paste it again at the prompt.
+- if there's no line editor, as with `TERM=dumb`. Pipe the command in.
+
+Don't erase from the end of such a line before the shell has it, since that hides the cut.
+
+If a report opens in the pager, the lines that you entered before then are kept for the shell. A line
+that has no Enter yet is lost, and what you type from then on goes to the pager.
+
 ## Outages
 
 In an outage, such as when a dependency is away, the service dies after each start. So when it crashes

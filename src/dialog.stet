@@ -7,15 +7,13 @@ import terminal { NoTerminal }
 import unicode
 import user
 import extra/prompt
+import ./keyboard { Keyboard }
 import ./values { refuse }
 
 // The user backed out of a command with Ctrl-C, Ctrl-D or Esc.
 pub data Canceled {}
 
 const command_label = "backoff> "
-
-// With no line editor, Linux keeps this many bytes of a line, and quietly drops the rest.
-const terminal_line_bytes = 4095
 
 // If the input isn't a terminal it's a script, which is never prompted.
 pub type Dialog {
@@ -36,9 +34,7 @@ pub fn Dialog.new() -> Dialog {
 // Returns none at the end of the input. Text that was pasted may have several lines.
 pub fn Dialog.read_command(edit self) -> Text? {
   line = if @is_interactive {
-    terminal.prompt(screen => with ScreenIo = screen { @editor.read() }) catch NoTerminal(_) {
-      read_without_editor(command_label)
-    }
+    read_with_editor(edit @editor, command_label)
   } else {
     @read_from_script()
   }
@@ -54,11 +50,7 @@ pub fn Dialog.read_command(edit self) -> Text? {
 pub fn ask(question: Str, default: Str) -> Text {
   label = "  {question} [{default}]: "
   var editor = prompt.Input.new(label, [])
-  line = terminal.prompt(screen => with ScreenIo = screen { editor.read() }) catch NoTerminal(_) {
-    read_without_editor(label)
-  }
-
-  :text(answer) = line else fail Canceled {}
+  :text(answer) = read_with_editor(edit editor, label) else fail Canceled {}
   if answer.is_blank() { default } else { answer.trim() }
 }
 
@@ -72,7 +64,7 @@ pub fn Dialog.choose(self, question: Str, choices: [Text], marked: Set<Text>) ->
   }
 
   // Ctrl-C is caught inside, since an Interrupted from `terminal.prompt` is a signal to exit.
-  chosen = terminal.prompt(screen => with ScreenIo = screen {
+  chosen = terminal.prompt(screen => with Stdin = Keyboard {}, ScreenIo = screen {
     menu.multi_select() catch Interrupted(_) { none }
   }) catch NoTerminal(_) {
     return none
@@ -88,22 +80,32 @@ fn Dialog.read_from_script(edit self) -> prompt.LineResult {
   decode(line)
 }
 
+// Does without the editor on a terminal that can't run it.
+fn read_with_editor(edit editor: prompt.Input, label: Str) -> prompt.LineResult {
+  terminal.prompt(screen => with Stdin = Keyboard {}, ScreenIo = screen {
+    ScreenIo.hold()  // From here on the terminal cuts nothing, but it may have done so already.
+    keyboard.check_next_line()
+    editor.read()
+  }) catch NoTerminal(_) {
+    read_without_editor(label)
+  }
+}
+
 // Reads from a terminal that can't run the line editor, where Ctrl-C is a signal. An `io.Reader`
 // won't do here, since it would take one Ctrl-D for the end of all input.
 fn read_without_editor(label: Str) -> prompt.LineResult {
   (typed, signal) = sockets.until_signal([:int], 5s, () => {
     _ = Stderr.write(label)
-    io.read_stdin_line(system.no_limit) catch io.Error { reason: :canceled, .. } { none }
+    with Stdin = Keyboard {} {
+      io.read_stdin_line(system.no_limit) catch io.Error { reason: :canceled, .. } { none }
+    }
   })
 
   // Neither key starts a new line on the terminal.
   if typed is none { _ = Stderr.write("\n") }
   if signal is not none { return :interrupted }
   line = typed else return :eof
-  if line.size >= terminal_line_bytes {
-    refuse("the terminal may have cut this line short, so pipe in a command that's this long")
-  }
-
+  keyboard.refuse_if_cut(line)
   decode(line)
 }
 
@@ -118,6 +120,7 @@ pub fn show_paged(text: Str) {
   :ok(columns, rows) = Terminal.size(:output) else return show(text)
   if not Terminal.is_terminal(:output) or fits(text, columns, rows) { return show(text) }
 
+  if Terminal.is_terminal(:input) { keyboard.set_lines_aside() }
   user.any_pager(add => add(text)) catch e {
     if e.cause is :stopped { return }  // The user left it by Ctrl-C.
     show(text)

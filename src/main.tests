@@ -977,6 +977,27 @@ test "leaving the pager early goes back to the prompt, without the report" with 
   })
 }
 
+test "keys that are kept from the pager reach the prompt, the questions and the menu"
+    with scenarios {
+  with_tool(() => {
+    Exec.register("sh", Script { steps: [:read_to_end] })
+    app = start_long_replay()
+    press(app, "policy b\r7s\r\r\r\r\r\rpick\r \r", "comparing b")
+    expect Exec.calls.size == 1 and screen(app).contains("b: base=7s")
+  })
+}
+
+test "a line that comes before the prompt is refused if it may have been cut" with scenarios {
+  variables = each("", "TERM=dumb")
+  with_tool(() => {
+    app = start_shell(variables)
+    app.type_text("seed 7\r{"seed 8".pad_end(4095)}\rpolicy a cap=1\rreplay 0\rquit\r")
+    expect app.wait_for_exit(1m) == 0
+    expect screen(app).contains("1 crash, seed 7")
+    expect screen(app).contains("the terminal may have cut this line short")
+  })
+}
+
 // With the heading and the summary, this report has 7 lines besides its restarts.
 test "a report is paged as soon as it would push the prompt off the terminal" with scenarios {
   (count, is_paged) = each((16, false), (17, true))

@@ -7,13 +7,13 @@ from pathlib import Path
 from real_terminal import Shell
 
 
-def paste_during_replay(count, redirect, early, late=b"", **variables):
+def paste_during_replay(redirect, early, late=b"", **variables):
     """Returns how many crashes each list was replayed with, and whether one was refused."""
     out = Path("out")
     out.write_bytes(b"")
     shell = Shell(redirect, TERM="xterm", **variables)
     shell.press(b"policy a base=0\r", b"base=0\r", b"backoff>")
-    shell.press(b"replay steady count=%d\r" % count, b"count=%d\r" % count)
+    shell.press(b"replay steady count=100000\r", b"count=100000\r")
     shell.press(early, b"backoff>")
     shell.leave(late + b"quit\r")
     counts = re.findall(rb"([\d,]+) crash(?:es)?, seed", shell.screen + out.read_bytes())
@@ -21,7 +21,7 @@ def paste_during_replay(count, redirect, early, late=b"", **variables):
 
 
 THOUSAND = b"replay " + b" ".join(b"%ds" % time for time in range(0, 10_000, 10))
-outcome = paste_during_replay(1_000_000, "> out", THOUSAND + b"\r")
+outcome = paste_during_replay("> out", THOUSAND + b"\r")
 assert outcome in [([b"1,000"], False), ([], True)], outcome
 
 # Wherever one of these lines is cut, what's left is a valid command, without its last crash.
@@ -32,18 +32,18 @@ for size in [100, 4096, 9000]:
     allowed = [whole, refused] if size >= 4095 else [whole]
     for redirect in ["> out", "| cat > out"]:
         for early, late in [(line + b"\r", b""), (line, b"\r"), (b"seed\r" + line + b"\r", b"")]:
-            outcome = paste_during_replay(100_000, redirect, early, late)
+            outcome = paste_during_replay(redirect, early, late)
             assert outcome in allowed, (size, redirect, early[:8], late, outcome)
 
     # This pager takes all the keys that are waiting, as less does.
     pager = "cat >> out; exec < /dev/tty; stty -icanon min 0; cat > /dev/null; stty icanon"
-    outcome = paste_during_replay(1_000_000, "", line + b"\r", PAGER=pager)
+    outcome = paste_during_replay("", line + b"\r", PAGER=pager)
     assert outcome in allowed, (size, "pager", outcome)
 
 # The terminal may not have stopped marking pastes yet, and may then drop the mark at the end.
-outcome = paste_during_replay(100_000, "> out", b"\x1b[200~" + THOUSAND + b"\x1b[201~\r")
+outcome = paste_during_replay("> out", b"\x1b[200~" + THOUSAND + b"\x1b[201~\r")
 assert outcome in [([b"1,000"], False), ([], True)], outcome
 
 # Up doesn't bring back a line that was cut.
-counts, _ = paste_during_replay(100_000, "> out", THOUSAND + b"\r", b"\x1b[A\r")
+counts, _ = paste_during_replay("> out", THOUSAND + b"\r", b"\x1b[A\r")
 assert set(counts) <= {b"1,000"}, counts

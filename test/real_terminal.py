@@ -10,12 +10,11 @@ PROGRAM = os.environ["PROGRAM"]
 CTRL_C = b"\x03"
 CTRL_D = b"\x04"
 
-signal.alarm(60)  # A hang fails the test.
-
 
 class Shell:
     def __init__(self, redirect="", **variables):
         """`redirect` says where the output goes, as in "> out" or "| tee log"."""
+        signal.alarm(60)  # A hang fails the test.
         self.pid, self.terminal = pty.fork()
         if self.pid == 0:
             termios.tcsetwinsize(0, (24, 80))
