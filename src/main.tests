@@ -320,6 +320,22 @@ test "an empty outage is refused" with scenarios {
   })
 }
 
+test "an outage that's likely to be misread is refused" with scenarios {
+  plus = "has a plus sign, but an outage is written FROM..TO, as in 10m..25m for one that lasts 15m"
+  (outage, reason) = each(
+    ("10..15m", "has a unit only on its end, so give its start one too, as in 10m..15m"),
+    ("10m..+15m", plus),
+    ("2026-03-01T09:30:00Z..+15m", plus),
+  )
+  with_tool(() => {
+    expect run_script("policy web\nreplay {outage}\n") == CommandResult {
+      exit_code: 1,
+      stdout: "web: base=1s multiplier=2 cap=1m jitter=0 burst=5 window=5m\n",
+      stderr: "backoff: line 2: outage: '{outage}' {reason}\n",
+    }
+  })
+}
+
 test "a slow start-up narrows the gap between an eager policy and a patient one" with scenarios {
   script = """
     policy eager base=100ms
