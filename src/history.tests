@@ -99,6 +99,26 @@ test "any outage is accepted, as times or as timestamps" (one: Millis, other: Mi
   }
 }
 
+type Amount = Int where 0 <= it <= 2000
+
+const units: List<(Text, Int)> = [("", 1), ("ms", 1), ("s", 1000), ("m", 60_000), ("h", 3_600_000)]
+
+test "an outage is accepted exactly when there's one way to read it" (start: Amount, end: Amount) {
+  (start_unit, start_ms) = units[each(0..units.size)]
+  (end_unit, end_ms) = units[each(0..units.size)]
+  end_sign = each("", "+")
+  word = "{each("", "+", "0")}{start}{start_unit}..{end_sign}{end}{end_unit}"
+
+  // A plain start could share the end's unit, and a plus sign could give the outage's length.
+  is_clear = end_sign == "" and (start == 0 or start_unit != "" or end_unit == "")
+  if is_clear and start * start_ms < end * end_ms {
+    expect read_list([word]).outages == [Outage { from: start * start_ms, to: end * end_ms }]
+  } else {
+    message = read_list([word]).describe() catch e { e.message }
+    expect message.starts_with("outage: '{word}'") and message.contains(", as in ") != is_clear
+  }
+}
+
 test "any start-up time can stand anywhere in a list" (startup: Millis) {
   var words: List<Text> = ["1m", "0s..5s", "join=2s", "61s", "life=2s"]
   without = read_list(words)
