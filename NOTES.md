@@ -61,8 +61,9 @@
 - Nothing is saved when the shell ends.
 
 ### Outages
-- An outage `FROM..TO` includes FROM but not TO, and FROM must be before TO. Each end is read or refused
-  as a crash time is. Three dots are refused, since `0...5s` would end at half a second.
+- An outage `FROM..TO` includes FROM but not TO, and FROM must be before TO. Three dots are refused, since
+  `0...5s` would end at half a second, and so are the plus sign and the missing unit that README.md gives.
+  Otherwise each end is read or refused as a crash time is.
 - `life` is 1s by default, and at least 1ms. `life` and `join` may each stand anywhere in a list, once.
   Settings alone are refused, and patterns take neither. A bare `replay` repeats them, and a new list
   starts from the defaults.

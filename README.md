@@ -115,6 +115,8 @@ The replay prints:
 
 - An outage includes FROM but not TO. Each is a time or a timestamp, and FROM must be before TO. Outages
   that overlap or touch become one.
+- TO can't begin with a plus sign, since it isn't a length. If TO has a unit, FROM needs one too, unless
+  it's 0. So `10m..+15m` and `10..15m` are refused, but `0..5s`, `9000..12000` and `1s..5000` aren't.
 - FROM acts as a listed crash, and is skipped if the service is down.
 - A restart in an outage is a *failed start*. It crashes `life` later, even if the outage is over by
   then. If a listed crash comes sooner, or at that moment, only the listed one happens. The supervisor

@@ -86,6 +86,14 @@ pub fn read_list(words: [Text]) -> History {
     every word in words { is_readable(word, result.origin) }
   }
 
+  // This comes first, so that a length after a timestamp gets the same answer.
+  if words.first_where(word => is_outage(word) and word.contains("..+")) is some(signed) {
+    refuse(
+      "outage: '{signed}' has a plus sign, "
+        + "but an outage is written FROM..TO, as in 10m..25m for one that lasts 15m"
+    )
+  }
+
   settings =
     values.read_assignments(words.filter(word => is_setting(word)), ["life", "join", "startup"])
   if 0 < settings.size == words.size {
@@ -160,10 +168,20 @@ fn read_outage(word: Str, origin: Moment?) -> Outage {
   }
 
   (first, some(second)) = word.cut_text("..") else panic("an outage has two dots")
+  if is_nonzero_number(first) and has_unit(second) {
+    refuse("outage: '{word}' has a unit only on its end, so give its start one too, as in 10m..15m")
+  }
+
   from = read_time(first, origin)
   to = read_time(second, origin)
   if from >= to { refuse("outage: '{word}' has to start before it ends") }
   Outage { from, to }
+}
+
+fn is_nonzero_number(text: Str) -> Bool { text.to_float() is some(number) and number != 0.0 }
+
+fn has_unit(text: Str) -> Bool {
+  text.to_int() is none and time.parse_duration(text) is not none
 }
 
 spec fn is_readable(word: Str, origin: Moment?) -> Bool {

@@ -58,6 +58,7 @@ table BadList  | line: Str                                    | message: Str {
   no_end       | "5s.."                                       | "'' isn't a whole number of milliseconds"
   three_ends   | "1..2..3"                                    | "'2..3' isn't a whole number of milliseconds"
   three_dots   | "0...5s"                                     | "outage: '0...5s' has more than two dots"
+  no_unit      | "1.5..2s"                                    | "outage: '1.5..2s' has a unit only on its end"
   fraction     | "0..1.5ms"                                   | "'1.5ms' isn't a whole number of milliseconds"
   negative     | "-1s..5s"                                    | "'-1s' isn't between 0 and 1000 years"
   too_late     | "0..1001y"                                   | "'1001y' isn't between 0 and 1000 years"
