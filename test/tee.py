@@ -1,0 +1,27 @@
+#!/usr/bin/env -S python3 -B
+# In `backoff | tee log`, it's tee that prints the report, and it may do so after the shell has
+# gone on to its next prompt. The screen still has to show each line as the log has it.
+import subprocess
+from pathlib import Path
+
+from real_terminal import PROGRAM, Shell
+
+POLICY = b"policy web base=0"
+
+
+def expect_readable(pipeline, replays):
+    shell = Shell(pipeline, TERM="xterm")
+    shell.press(POLICY + b"\r", b"window=5m", b"\n")
+    for replay in replays:
+        piped = subprocess.run([PROGRAM], input=POLICY + b"\n" + replay, capture_output=True)
+        shell.press(replay + b"\r", piped.stdout.splitlines()[-1], b"\n")
+
+    shell.leave()
+
+    # A line begins at the left edge only after CR LF. Prompts and typing may come between lines.
+    on_screen = iter(shell.screen.split(b"\r\n"))
+    for line in Path("log").read_bytes().splitlines():
+        assert line in on_screen, (pipeline, line, shell.screen[-600:])
+
+
+expect_readable("| tee log", [b"replay 0s 5s 20s"] * 30)
