@@ -25,3 +25,8 @@ def expect_readable(pipeline, replays):
 
 
 expect_readable("| tee log", [b"replay 0s 5s 20s"] * 30)
+
+# It holds however late the lines come, and if the report takes many writes.
+expect_readable("| tee log", [b"replay steady count=%d" % count for count in [3, 300, 3000]])
+LATE = """| tee log | while IFS= read -r line; do sleep 0.1; printf '%s\\n' "$line"; done"""
+expect_readable(LATE, [b"replay 0s 5s 20s", b"replay 0s..3s"])
