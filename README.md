@@ -82,12 +82,25 @@ paste that comes before the prompt, or that the terminal doesn't mark, is taken 
 Unless the line editor is reading, a terminal keeps only the first 4,095 bytes of a line. So a line of
 4,095 bytes or more is refused, since it may have been cut:
 - if that much of it came before the prompt, as during a replay. Paste it again at the prompt.
-- if there's no line editor, as with `TERM=dumb`. Pipe the command in.
+- if there's no line editor, as with `TERM=dumb` or while the output goes to a pipe. Pipe the command in.
 
 Don't erase from the end of such a line before the shell has it, since that hides the cut.
 
 If a report opens in the pager, the lines that you entered before then are kept for the shell. A line
 that has no Enter yet is lost, and what you type from then on goes to the pager.
+
+## Piping the output
+
+If you start the shell on a terminal with its output going to a pipe, as in `tmp/main | tee log`, commands
+are read with no line editor, which would garble the report. That has these costs:
+- There are no arrow keys or history, a paste is taken line by line, and a long line is refused as above.
+- The prompt has a line of its own. It comes a moment after the report, or among its lines if the program
+  that prints them is slow.
+- Ctrl-C at the prompt reaches `tee` too, and the shell ends when it next prints. Discard a line with
+  Ctrl-U, or use `tee -i`.
+
+A policy's questions and the menu work as usual, so open them once the last report is on the screen. With
+the output going to a file, as in `tmp/main > log`, the line editor stays.
 
 ## Outages
 

@@ -3,6 +3,7 @@ import io
 import screen_io { Interrupted, ScreenIo }
 import sockets
 import system
+import tasks
 import terminal { NoTerminal }
 import unicode
 import user
@@ -14,6 +15,9 @@ import ./values { refuse }
 pub data Canceled {}
 
 const command_label = "backoff> "
+
+// How much a pipe holds, and so how far a program such as `tee` can be behind.
+const pipe_bytes = 65_536
 
 // If the input isn't a terminal it's a script, which is never prompted.
 pub type Dialog {
@@ -33,10 +37,13 @@ pub fn Dialog.new() -> Dialog {
 
 // Returns none at the end of the input. Text that was pasted may have several lines.
 pub fn Dialog.read_command(edit self) -> Text? {
-  line = if @is_interactive {
-    read_with_editor(edit @editor, command_label)
-  } else {
+  line = if not @is_interactive {
     @read_from_script()
+  } else if is_output_relayed() {
+    // Lines that came late would be garbled by the editor, or pushed aside by an unfinished prompt.
+    read_without_editor("{command_label}\n")
+  } else {
+    read_with_editor(edit @editor, command_label)
   }
 
   match line {
@@ -91,12 +98,12 @@ fn read_with_editor(edit editor: prompt.Input, label: Str) -> prompt.LineResult 
   }
 }
 
-// Reads from a terminal that can't run the line editor, where Ctrl-C is a signal. An `io.Reader`
-// won't do here, since it would take one Ctrl-D for the end of all input.
+// Reads from a terminal in its usual mode, where Ctrl-C is a signal. An `io.Reader` won't do here,
+// since it would take one Ctrl-D for the end of all input.
 fn read_without_editor(label: Str) -> prompt.LineResult {
   (typed, signal) = sockets.until_signal([:int], 5s, () => {
     _ = Stderr.write(label)
-    with Stdin = Keyboard {} {
+    with Stdin = Keyboard { reads_cr_as_lf: true } {
       io.read_stdin_line(system.no_limit) catch io.Error { reason: :canceled, .. } { none }
     }
   })
@@ -113,14 +120,30 @@ fn decode(line: [u8]) -> prompt.LineResult {
   :text(line.utf8() else refuse("the line isn't UTF-8"))
 }
 
-pub fn show(text: Str) { io.write_stdout(text) }
+// Whether the output may reach the terminal that has the prompt by way of another program, as in
+// `| tee log`. There's no way to learn when that program has printed it.
+fn is_output_relayed() -> Bool {
+  if not Terminal.is_terminal(:input) or not Terminal.is_terminal(:error) { return false }
+  if Terminal.is_terminal(:output) { return false }
+
+  output = io.stat("/dev/stdout") catch _ { none }  // If it's unknown, it could be a pipe.
+  output?.kind is not some(:file | :char_device)
+}
+
+pub fn show(text: Str) {
+  io.write_stdout(text)
+
+  // This lets the text reach the screen first, even over a slow link, so the prompt is below it.
+  if is_output_relayed() { _ = tasks.sleep(50ms + 10us * min(text.size, pipe_bytes)) }
+}
 
 // Uses the pager if the output is a terminal and the text wouldn't fit on it.
 pub fn show_paged(text: Str) {
   :ok(columns, rows) = Terminal.size(:output) else return show(text)
   if not Terminal.is_terminal(:output) or fits(text, columns, rows) { return show(text) }
 
-  if Terminal.is_terminal(:input) { keyboard.set_lines_aside() }
+  // A dumb terminal gets no pager, and a Ctrl-D that's waiting there mustn't be used up.
+  if Terminal.is_terminal(:input) and Env.get("TERM") != "dumb" { keyboard.set_lines_aside() }
   user.any_pager(add => add(text)) catch e {
     if e.cause is :stopped { return }  // The user left it by Ctrl-C.
     show(text)

@@ -23,17 +23,32 @@ fn Keys.put_back(edit self, keys: [u8]) {
 }
 
 // Standard input, with the early keys in front of it. Whatever reads the terminal has to use this.
-pub data Keyboard {}
+pub data Keyboard {
+  // Enter is a CR if it was pressed during a question or the menu, but a plain line ends with LF.
+  reads_cr_as_lf: Bool = false,
+}
 
 pub Keyboard is Stdin {
   fn read(self, max_bytes: Int) -> Stdin.read {
-    key = Early.next() else return Stdin.read(max_bytes)
-    :ok([key])
+    input: Stdin.read = if Early.next() is some(key) { :ok([key]) } else { Stdin.read(max_bytes) }
+    match input {
+      :ok(keys) if @reads_cr_as_lf => :ok(keys.replace("\r", "\n"))
+      :ok(_) | :closed | :failed(_) | :timed_out | :canceled | :malformed => input
+    }
   }
 
   fn read_into(self, edit into: [u8]) -> Stdin.read_into {
-    into[0] = Early.next() else return Stdin.read_into(edit into)
-    :ok(1)
+    match @read(1) {
+      :ok(keys) => {
+        into[0] = keys[0]
+        :ok(1)
+      }
+      :closed => :closed
+      :failed(reason) => :failed(reason)
+      :timed_out => :timed_out
+      :canceled => :canceled
+      :malformed => :malformed
+    }
   }
 
   forward open_file, stat_file

@@ -4,7 +4,7 @@
 import subprocess
 from pathlib import Path
 
-from real_terminal import PROGRAM, Shell
+from real_terminal import CTRL_C, PROGRAM, Shell
 
 POLICY = b"policy web base=0"
 
@@ -30,3 +30,23 @@ expect_readable("| tee log", [b"replay 0s 5s 20s"] * 30)
 expect_readable("| tee log", [b"replay steady count=%d" % count for count in [3, 300, 3000]])
 LATE = """| tee log | while IFS= read -r line; do sleep 0.1; printf '%s\\n' "$line"; done"""
 expect_readable(LATE, [b"replay 0s 5s 20s", b"replay 0s..3s"])
+
+# Only a pipe goes without the editor, and so without long pastes.
+PASTE = b"replay 0".ljust(6000) + b"7"
+shell = Shell("| tee log", TERM="xterm")
+shell.press(PASTE + b"\r", b"may have cut", b"backoff>")
+shell.leave()
+shell = Shell("> log", TERM="xterm")
+shell.press(b"\x1b[200~" + POLICY + b"\n" + PASTE + b"\x1b[201~\r")
+shell.leave()
+assert b"\n2 crashes" in Path("log").read_bytes()
+
+# The questions and the menu still take single keys, so canceling one doesn't end tee. A command
+# that's typed before the menu has closed isn't left waiting for another Enter.
+shell = Shell("| tee log", TERM="xterm")
+shell.press(POLICY + b"\r", b"window=5m")
+shell.press(b"policy web\r", b"Base delay")
+shell.press(CTRL_C, b"canceled", b"backoff>")
+shell.press(b"pick\r", b"Policies to compare", b"web")
+shell.press(b"\rreplay 0s\r", b"comparing web", b"1 crash, seed 1")
+shell.leave()
