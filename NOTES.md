@@ -1,10 +1,10 @@
 # Notes
 
 ## Open questions about the spec
-1. **Is the service back if its start-up ends at the very millisecond of a crash?** Here it is, as it
-   always was for a crash at the millisecond of a restart. But it isn't if an outage begins then, since
-   an outage includes its FROM. So with `base=10s`, `replay 0s..4s 15s startup=5s` is back at 15s, and
-   `replay 0s..4s 15s..16s startup=5s` isn't. Only `back at` and the lags depend on the answer.
+1. **Should a shorter line be refused too, where the terminal may have cut it?** If you paste over 4,095
+   bytes with no line editor reading, and erase from the end before the shell has the line, what's left
+   looks like a whole line. It's replayed, against rule 12. A lower limit would allow for some erasing,
+   but not for any amount, and would refuse lists that are accepted today.
 
 ## Rules that must always hold
 1. A delay before jitter is exactly base × multiplier ^ consecutive failures, rounded down to a whole

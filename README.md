@@ -238,6 +238,8 @@ its range would stop the program, and the tests try the largest values.
 
 - Reading what you type: splitting a line into words, reading each value, the prompts and the menu.
 - That a good command is carried out, and a good list is accepted.
+- That a comma inside a number, an outage that could be misread and a line that may have been cut are
+  refused, and that the command above for piping in a file replays all of its times.
 - That the report is made from the policies that you picked, and the crashes, outages and settings that
   you typed, including `startup`.
 - That `startup` moves no listed or generated crash.
@@ -248,6 +250,7 @@ its range would stop the program, and the tests try the largest values.
 - Printing the report: its first line, the summary, the row numbers, the remarks such as CRASH-LOOPING,
   writing each value as text and laying out the rows. Generated reports are read back and compared with
   their timelines, and the first example above is compared in full.
+- That the report is readable on the screen through `tee`.
 - When the pager opens, that it's given the whole report, and what happens when it fails or you leave it.
 
 `stet prove` checks the proofs, and `stet test --scripts` runs the tests. The scripts that use a
