@@ -80,7 +80,9 @@ pub fn set_lines_aside() {
   var keys = List<u8>()
   while (Early.next() else waiting_key()) is some(key) { keys.push(key) }
   last_end = keys.find_last_where(key => line_ends.has(key)) else return
-  Early.put_back(keys[..last_end + 1])
+
+  // Without a paste's marks, the editor takes one line at a time, and so each is checked.
+  Early.put_back(keys[..last_end + 1].replace("\u{1b}[200~", "").replace("\u{1b}[201~", ""))
 }
 
 // With a time limit in place of the race, a busy machine could run out of time before it looked.

@@ -47,3 +47,8 @@ assert outcome in [([b"1,000"], False), ([], True)], outcome
 # Up doesn't bring back a line that was cut.
 counts, _ = paste_during_replay("> out", THOUSAND + b"\r", b"\x1b[A\r")
 assert set(counts) <= {b"1,000"}, counts
+
+# Each line of a marked paste is checked, when it has been kept from the pager.
+paste = b"\x1b[200~seed\r" + b"replay 0".ljust(9000) + b"7\rseed\x1b[201~\r"
+outcome = paste_during_replay("", paste, PAGER=pager)
+assert outcome in [([b"2"], False), ([], True)], outcome
