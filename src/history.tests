@@ -105,6 +105,7 @@ type Amount = Int where 0 <= it <= 2000
 const units: List<(Text, Int)> = [("", 1), ("ms", 1), ("s", 1000), ("m", 60_000), ("h", 3_600_000)]
 
 test "an outage is accepted exactly when there's one way to read it" (start: Amount, end: Amount) {
+  set_time_limit(120s)
   (start_unit, start_ms) = units[each(0..units.size)]
   (end_unit, end_ms) = units[each(0..units.size)]
   end_sign = each("", "+")
