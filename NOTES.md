@@ -1,11 +1,5 @@
 # Notes
 
-## Open questions about the spec
-1. **Should a shorter line be refused too, where the terminal may have cut it?** If you paste over 4,095
-   bytes with no line editor reading, and erase from the end before the shell has the line, what's left
-   looks like a whole line. It's replayed, against rule 12. A lower limit would allow for some erasing,
-   but not for any amount, and would refuse lists that are accepted today.
-
 ## Rules that must always hold
 1. A delay before jitter is exactly base × multiplier ^ consecutive failures, rounded down to a whole
    millisecond and never above the cap, however long the failures go on.
@@ -24,7 +18,8 @@
 9. A start-up time never changes my restarts, delays or marks.
 10. With everything else the same, a longer start-up never shows me less downtime or less lag.
 11. A comma inside a number never gives me a crash that I didn't list.
-12. A list that I give on one line is replayed whole, or refused.
+12. A list that I give on one line is replayed whole, or refused. The one exception is a line that the
+    terminal cut at 4,095 bytes, if I hide the cut by erasing from its end before the shell has it.
 
 ## Other rules
 - A crash doesn't count among its own consecutive failures, so the first restart waits the base delay.
