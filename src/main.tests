@@ -1,12 +1,12 @@
 // These tests run the real main on a simulated machine.
 import exec { Script }
-import extra/tui
 import server/scenarios { CommandResult, HostProcess, becomes_true, run_command, start_command }
+import ./end_to_end/helpers {
+  ctrl_c, ctrl_d, marked_paste, press, refused_replay, run_replay, run_script, screen, start_shell,
+}
 import ./policy { Millis }
 
 fn with_tool(scene: fn()) { scenarios.run(main, autostart: false, scene) }
-
-fn run_script(script: [u8]) -> CommandResult { run_command("", input: script) }
 
 test "a script defines, picks and replays" with scenarios {
   script = """
@@ -312,11 +312,8 @@ test "a fast policy loops 21 seconds into an outage, and is down throughout" wit
 
 test "an empty outage is refused" with scenarios {
   with_tool(() => {
-    expect run_script("policy web\nreplay 10s..10s\n") == CommandResult {
-      exit_code: 1,
-      stdout: "web: base=1s multiplier=2 cap=1m jitter=0 burst=5 window=5m\n",
-      stderr: "backoff: line 2: outage: '10s..10s' has to start before it ends\n",
-    }
+    expect run_replay("10s..10s")
+      == refused_replay("outage: '10s..10s' has to start before it ends")
   })
 }
 
@@ -328,11 +325,7 @@ test "an outage that's likely to be misread is refused" with scenarios {
     ("2026-03-01T09:30:00Z..+15m", plus),
   )
   with_tool(() => {
-    expect run_script("policy web\nreplay {outage}\n") == CommandResult {
-      exit_code: 1,
-      stdout: "web: base=1s multiplier=2 cap=1m jitter=0 burst=5 window=5m\n",
-      stderr: "backoff: line 2: outage: '{outage}' {reason}\n",
-    }
+    expect run_replay(outage) == refused_replay("outage: '{outage}' {reason}")
   })
 }
 
@@ -522,13 +515,7 @@ test "a start-up time that's given twice or alone is refused" with scenarios {
     ("0s 1m startup=5s startup=5s", "startup is given twice"),
     ("startup=5s", "give crash times or outages too, as in: replay 0s..10m 25m life=2s"),
   )
-  with_tool(() => {
-    expect run_script("policy web\nreplay {list}\n") == CommandResult {
-      exit_code: 1,
-      stdout: "web: base=1s multiplier=2 cap=1m jitter=0 burst=5 window=5m\n",
-      stderr: "backoff: line 2: {message}\n",
-    }
-  })
+  with_tool(() => { expect run_replay(list) == refused_replay(message) })
 }
 
 test "a start-up can end after 1000 years" with scenarios {
@@ -630,12 +617,7 @@ test "a number with a comma is refused in an outage or a setting too" with scena
 }
 
 fn comma_refusal(word: Str) -> CommandResult {
-  CommandResult {
-    exit_code: 1,
-    stdout: "web: base=1s multiplier=2 cap=1m jitter=0 burst=5 window=5m\n",
-    stderr: "backoff: line 2: '{word}' could be one time or several, "
-      + "so drop the comma or put a space after it\n",
-  }
+  refused_replay("'{word}' could be one time or several, so drop the comma or put a space after it")
 }
 
 test "a comma between two digits is refused, whatever else is in the word" with scenarios {
@@ -750,7 +732,7 @@ test "the rule for commas holds however a list begins, and on each line of a pas
   with_tool(() => {
     expect run_script("policy web\nreplay,0,5\n") == comma_refusal("replay,0,5")
     paste = "policy web base=1s\nreplay\n0s\n0,5\n9s\n"
-    press(start_shell(), "\u{1b}[200~{paste}\u{1b}[201~\r", "'0,5' could be one time or several")
+    press(start_shell(), "{marked_paste(paste)}\r", "'0,5' could be one time or several")
   })
 }
 
@@ -797,29 +779,6 @@ test "a reader that goes away ends the program quietly" with scenarios {
     expect app.wait_for_exit(1m) == 141
     expect app.stderr() == ""
   })
-}
-
-const ctrl_c = "\u{3}"
-const ctrl_d = "\u{4}"
-
-fn screen(app: HostProcess) -> Text {
-  // The fake terminal doesn't echo Enter, so plain prompts share a line, which mustn't wrap.
-  var pane = tui.Pane.new(200, 24, 0)
-  _ = pane.push(app.terminal_output().bytes)
-  pane.frame(0).text()
-}
-
-// Types the keys, and waits for the screen to show the text.
-fn press(app: HostProcess, keys: Str, expected: Str) {
-  app.type_text(keys)
-  _ = becomes_true(1s, () => screen(app).contains(expected))
-  expect screen(app).contains(expected)
-}
-
-fn start_shell(variables: Str = "") -> HostProcess {
-  app = start_command(variables, has_terminal: true)
-  press(app, "", "backoff>")
-  app
 }
 
 test "a policy is defined by questions, and a bad answer is asked again" with scenarios {
@@ -875,7 +834,8 @@ test "Enter keeps each setting of a policy that's being changed" with scenarios 
 test "a mistake in a paste keeps the commands before it, and drops the rest" with scenarios {
   with_tool(() => {
     app = start_shell()
-    press(app, "\u{1b}[200~seed 7\npolicy a cap=soon\nseed 8\n\u{1b}[201~\r", "cap: 'soon' isn't")
+    paste = "seed 7\npolicy a cap=soon\nseed 8\n"
+    press(app, "{marked_paste(paste)}\r", "cap: 'soon' isn't")
     press(app, "policy b cap=1\rreplay 0s\r", "1 crash, seed 7")
   })
 }
@@ -883,7 +843,7 @@ test "a mistake in a paste keeps the commands before it, and drops the rest" wit
 test "a paste can hold several commands and a column of times" with scenarios {
   with_tool(() => {
     paste = "policy a base=1s  # mine\nreplay\n0s\n5s  # the outage\n9s\n"
-    press(start_shell(), "\u{1b}[200~{paste}\u{1b}[201~\r", "3 crashes, seed 1")
+    press(start_shell(), "{marked_paste(paste)}\r", "3 crashes, seed 1")
   })
 }
 
