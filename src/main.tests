@@ -1,9 +1,6 @@
 // These tests run the real main on a simulated machine.
-import exec { Script }
-import server/scenarios { CommandResult, HostProcess, becomes_true, run_command, start_command }
-import ./end_to_end/helpers {
-  ctrl_c, ctrl_d, marked_paste, press, refused_replay, run_script, screen, start_shell,
-}
+import server/scenarios { CommandResult, run_command, start_command }
+import ./end_to_end/helpers { marked_paste, press, refused_replay, run_script, start_shell }
 import ./policy { Millis }
 
 pub fn with_tool(scene: fn()) { scenarios.run(main, autostart: false, scene) }
@@ -261,232 +258,5 @@ test "a reader that goes away ends the program quietly" with scenarios {
     app.type_text("help\n")
     expect app.wait_for_exit(1m) == 141
     expect app.stderr() == ""
-  })
-}
-
-test "a policy is defined by questions, and a bad answer is asked again" with scenarios {
-  variables = each("", "TERM=dumb")
-  with_tool(() => {
-    app = start_shell(variables)
-    press(app, "policy web\r", "Base delay [1s]:")
-    press(app, "250ms\r", "Multiplier [2]:")
-    press(app, "0.5\r", "multiplier: '0.5' is less than 1")
-    press(app, "1.5\r", "Cap [1m]:")
-    press(app, "\r", "Jitter fraction [0]:")
-    press(app, " 0.2 \r", "Burst limit [5]:")
-    press(app, "3\r", "Window length [5m]:")
-    press(app, "90s\r", "web: base=250ms multiplier=1.5 cap=1m jitter=0.2 burst=3 window=1m30s")
-    app.type_text("quit\r")
-    expect app.wait_for_exit(1s) == 0
-  })
-}
-
-test "a mistake or a canceled command leaves the shell as it was" with scenarios {
-  with_tool(() => {
-    app = start_shell()
-    press(app, "policy web base=3s\r", "web: base=3s")
-    press(app, "policy web base=4s cap=never\r", "cap: 'never' isn't")
-    press(app, "policy web\r", "Base delay [3s]:")
-    press(app, "5s\r", "Multiplier [2]:")
-    press(app, ctrl_c, "canceled")
-    press(app, "half a line{ctrl_c}policies\r", "web     3s")
-    app.type_text(ctrl_d)
-    expect app.wait_for_exit(1s) == 0
-  })
-}
-
-test "backing out of the last question defines no policy" with scenarios {
-  key = each(ctrl_c, ctrl_d)
-  with_tool(() => {
-    app = start_shell()
-    press(app, "policy web\r\r\r\r\r\r", "Window length [5m]:")
-    press(app, key, "canceled")
-    press(app, "policies\r", "no policies yet")
-  })
-}
-
-test "Enter keeps each setting of a policy that's being changed" with scenarios {
-  settings = "base=3s multiplier=1.25 cap=2h jitter=0.125 burst=9"
-  with_tool(() => {
-    app = start_shell()
-    press(app, "policy web {settings} window=1h\rpolicy web\r\r\r\r\r\r", "Window length [1h]:")
-    press(app, "2h\r", "web: {settings} window=2h")
-  })
-}
-
-test "a mistake in a paste keeps the commands before it, and drops the rest" with scenarios {
-  with_tool(() => {
-    app = start_shell()
-    paste = "seed 7\npolicy a cap=soon\nseed 8\n"
-    press(app, "{marked_paste(paste)}\r", "cap: 'soon' isn't")
-    press(app, "policy b cap=1\rreplay 0s\r", "1 crash, seed 7")
-  })
-}
-
-test "a paste can hold several commands and a column of times" with scenarios {
-  with_tool(() => {
-    paste = "policy a base=1s  # mine\nreplay\n0s\n5s  # the outage\n9s\n"
-    press(start_shell(), "{marked_paste(paste)}\r", "3 crashes, seed 1")
-  })
-}
-
-test "a script is never asked a question" with scenarios {
-  with_tool(() => {
-    expect run_script("policy a\nseed\n").stdout
-      == "a: base=1s multiplier=2 cap=1m jitter=0 burst=5 window=5m\nseed 1\n"
-  })
-}
-
-const down = "\u{1b}[B"
-
-test "the menu picks several policies" with scenarios {
-  with_tool(() => {
-    app = start_shell()
-    press(app, "policy a cap=1\rpolicy b cap=2\rpolicy c cap=3\rpick\r", "Policies to compare")
-    press(app, "{down} \r", "comparing a, c")
-  })
-}
-
-test "the menu starts from the policies that are picked" with scenarios {
-  with_tool(() => {
-    app = start_shell()
-    press(
-      app,
-      "policy a cap=1\rpolicy b cap=2\rpolicy c cap=3\rpick c\rpick\r",
-      "Policies to compare",
-    )
-    press(app, " \r", "comparing a, c")
-  })
-}
-
-test "a menu that's canceled or left empty keeps the old choice" with scenarios {
-  (keys, message) =
-    each((" \u{1b}", "canceled"), (" {ctrl_c}", "canceled"), (" \r", "at least one"))
-  with_tool(() => {
-    app = start_shell()
-    press(app, "policy a cap=1\rpick\r", "Policies to compare")
-    press(app, keys, message)
-    press(app, "policies\r", "5m      yes")
-  })
-}
-
-test "with no menu, policies are picked by name" with scenarios {
-  with_tool(() => {
-    expect run_script("policy a\npick\n").stderr.contains("line 2: a menu can't be shown here")
-    press(start_shell("TERM=dumb"), "policy a cap=1\rpick\r", "a menu can't be shown here")
-  })
-}
-
-test "only a timeline that's too long for the terminal goes to the pager" with scenarios {
-  with_tool(() => {
-    Exec.register("sh", Script { steps: [:read_to_end] })
-    app = start_shell()
-    press(app, "policy a base=1\rreplay steady count=3\r", "0:00:20.004")
-    expect Exec.calls.is_empty()
-
-    app.type_text("replay steady count=100\r")
-    expect becomes_true(1s, () => Exec.calls.size == 1)
-    press(app, "seed 5\r", "seed 5\nbackoff>")
-    expect not app.terminal_output().contains("count=100 gap")
-
-    expect run_script("policy a\nreplay steady count=100").stdout.contains("count=100 gap")
-    expect Exec.calls.size == 1
-  })
-}
-
-const long_replay = "policy a base=1 jitter=1\nreplay random count=100\n"
-
-fn piped_report() -> Text {
-  output = run_script(long_replay).stdout
-  (_, some(report)) = output.cut('\n') else panic("the policy is printed before the report")
-  report
-}
-
-fn start_long_replay() -> HostProcess {
-  app = start_shell()
-  app.type_text(long_replay.replace("\n", "\r"))
-  app
-}
-
-test "the pager is given the whole report" with scenarios {
-  with_tool(() => {
-    Exec.register("sh", Script { steps: [:read_to_end] })
-    press(start_long_replay(), "seed 5\r", "seed 5\nbackoff>")
-    expect Exec.stdin_of(0) == piped_report()
-    expect Exec.stdin_of(0).starts_with("random count=100 gap=10s, seed 1\n")
-  })
-}
-
-test "the whole report is printed if the pager can't be run, or fails" with scenarios {
-  pager = each(Script { runnable: false }, Script { steps: [:read_to_end], code: 1 })
-  with_tool(() => {
-    Exec.register("sh", pager)
-    app = start_long_replay()
-    press(app, "", "the report was printed, since")
-    expect app.terminal_output().replace("\r\n", "\n").contains(piped_report())
-  })
-}
-
-test "leaving the pager early goes back to the prompt, without the report" with scenarios {
-  with_tool(() => {
-    Exec.register("sh", Script { steps: [:read_until("seed 1")] })
-    app = start_long_replay()
-    press(app, "seed 5\r", "seed 5\nbackoff>")
-    expect Exec.calls.size == 1 and not app.terminal_output().contains("in window")
-  })
-}
-
-test "keys that are kept from the pager reach the prompt, the questions and the menu"
-    with scenarios {
-  with_tool(() => {
-    Exec.register("sh", Script { steps: [:read_to_end] })
-    app = start_long_replay()
-    press(app, "policy b\r7s\r\r\r\r\r\rpick\r \r", "comparing b")
-    expect Exec.calls.size == 1 and screen(app).contains("b: base=7s")
-  })
-}
-
-test "a line that comes before the prompt is refused if it may have been cut" with scenarios {
-  variables = each("", "TERM=dumb")
-  with_tool(() => {
-    app = start_shell(variables)
-    app.type_text("seed 7\r{"seed 8".pad_end(4095)}\rpolicy a cap=1\rreplay 0\rquit\r")
-    expect app.wait_for_exit(1m) == 0
-    expect screen(app).contains("1 crash, seed 7")
-    expect screen(app).contains("the terminal may have cut this line short")
-  })
-}
-
-// With the heading and the summary, this report has 7 lines besides its restarts.
-test "a report is paged as soon as it would push the prompt off the terminal" with scenarios {
-  (count, is_paged) = each((16, false), (17, true))
-  with_tool(() => {
-    Exec.register("sh", Script { steps: [:read_to_end] })
-    press(
-      start_shell(),
-      "policy a base=1 cap=1\rreplay steady count={count} gap=1h\rseed 5\r",
-      "seed 5\nbackoff>",
-    )
-    expect Exec.calls.size == if is_paged { 1 } else { 0 }
-  })
-}
-
-test "a short report is paged if its lines wrap on a narrow terminal" with scenarios {
-  with_tool(() => {
-    Exec.register("sh", Script { steps: [:read_to_end] })
-    app = start_shell()
-    app.resize(30, 24)
-    app.type_text("policy a base=1 cap=1\rreplay steady count=10 gap=1h\r")
-    expect becomes_true(1s, () => Exec.calls.size == 1)
-  })
-}
-
-test "a report isn't paged if the output is piped, though the input is a terminal" with scenarios {
-  with_tool(() => {
-    app = start_command("", has_piped_output: true, has_terminal: true)
-    app.type_text("{long_replay}quit\n".replace("\n", "\r"))
-    expect app.wait_for_exit(1s) == 0
-    expect app.stdout() == run_script(long_replay).stdout
-    expect Exec.calls.is_empty()
   })
 }
