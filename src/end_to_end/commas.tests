@@ -132,5 +132,15 @@ test "the rule for a list's commas doesn't reach patterns or other commands" wit
     expect run_script("policy 1\npolicy 2\npick 1,2\n").stdout.ends_with("comparing 1, 2\n")
     expect run_script("seed 1,000\n").stderr.contains("seed: can't read '1,000'")
     expect run_replay("steady startup=1,500").stderr.contains("startup: '1,500'")
+    expect run_replay("steady count=2 startup=1,500") == refused_replay(
+      "startup: '1,500' isn't a whole number of milliseconds, such as 250ms, 1.5s or 2m"
+    )
+
+    settings = "base=1s multiplier=2 cap=1m jitter=0 burst=5 window=5m"
+    expect run_script("policy 1\npolicy 2\npolicy 3\npick 3,1\nseed 1,000\n") == CommandResult {
+      exit_code: 1,
+      stdout: "1: {settings}\n2: {settings}\n3: {settings}\ncomparing 1, 3\n",
+      stderr: "backoff: line 5: seed: can't read '1,000' as a whole number\n",
+    }
   })
 }

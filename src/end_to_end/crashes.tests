@@ -96,3 +96,142 @@ test "crashes given as timestamps are reported as timestamps, in UTC" with scena
     expect run_script(script) == CommandResult { stdout: output }
   })
 }
+
+test "picked policies keep their order, and changing another doesn't pick it" with scenarios {
+  script = """
+    policy slow base=30s
+    policy mid
+    policy fast base=100ms
+    pick fast slow
+    policy mid base=2s
+    policies
+    seed 7
+    replay 0s 10s
+    quit
+    never read
+    """
+  output = """
+    slow: base=30s multiplier=2 cap=1m jitter=0 burst=5 window=5m
+    mid: base=1s multiplier=2 cap=1m jitter=0 burst=5 window=5m
+    fast: base=100ms multiplier=2 cap=1m jitter=0 burst=5 window=5m
+    comparing slow, fast
+    mid: base=2s multiplier=2 cap=1m jitter=0 burst=5 window=5m
+    policy  base   multiplier  cap  jitter  burst  window  picked
+    slow    30s    2           1m   0       5      5m      yes
+    mid     2s     2           1m   0       5      5m      no
+    fast    100ms  2           1m   0       5      5m      yes
+    seed 7
+    2 crashes, seed 7
+
+    policy  restarts  skipped  downtime  crash-looping
+    slow           1        1       30s  never
+    fast           2        0     300ms  never
+
+    slow: base=30s multiplier=2 cap=1m jitter=0 burst=5 window=5m
+    #     crash at  n  backoff  delay   restart at  in window
+    1  0:00:00.000  0      30s    30s  0:00:30.000          1  1 skipped
+
+    fast: base=100ms multiplier=2 cap=1m jitter=0 burst=5 window=5m
+    #     crash at  n  backoff  delay   restart at  in window
+    1  0:00:00.000  0    100ms  100ms  0:00:00.100          1
+    2  0:00:10.000  1    200ms  200ms  0:00:10.200          2
+
+    """
+  with_tool(() => {
+    expect run_script(script) == CommandResult { stdout: output }
+  })
+}
+
+test "a delay is rounded down only once, and a base above the cap is capped" with scenarios {
+  script = """
+    policy fine base=1ms multiplier=1.5 cap=6ms burst=9
+    policy over base=2s cap=500ms burst=9
+    replay steady count=6 gap=1s
+    """
+  output = """
+    fine: base=1ms multiplier=1.5 cap=6ms jitter=0 burst=9 window=5m
+    over: base=2s multiplier=2 cap=500ms jitter=0 burst=9 window=5m
+    steady count=6 gap=1s, seed 1
+
+    policy  restarts  skipped  downtime  crash-looping
+    fine           6        0      18ms  never
+    over           6        0        3s  never
+
+    fine: base=1ms multiplier=1.5 cap=6ms jitter=0 burst=9 window=5m
+    #     crash at  n  backoff  delay   restart at  in window
+    1  0:00:00.000  0      1ms    1ms  0:00:00.001          1
+    2  0:00:01.000  1      1ms    1ms  0:00:01.001          2
+    3  0:00:02.000  2      2ms    2ms  0:00:02.002          3
+    4  0:00:03.000  3      3ms    3ms  0:00:03.003          4
+    5  0:00:04.000  4      5ms    5ms  0:00:04.005          5
+    6  0:00:05.000  5      6ms    6ms  0:00:05.006          6
+
+    over: base=2s multiplier=2 cap=500ms jitter=0 burst=9 window=5m
+    #     crash at  n  backoff  delay   restart at  in window
+    1  0:00:00.000  0    500ms  500ms  0:00:00.500          1
+    2  0:00:01.000  1    500ms  500ms  0:00:01.500          2
+    3  0:00:02.000  2    500ms  500ms  0:00:02.500          3
+    4  0:00:03.000  3    500ms  500ms  0:00:03.500          4
+    5  0:00:04.000  4    500ms  500ms  0:00:04.500          5
+    6  0:00:05.000  5    500ms  500ms  0:00:05.500          6
+
+    """
+  with_tool(() => {
+    expect run_script(script) == CommandResult { stdout: output }
+  })
+}
+
+test "a service is declared anew by each restart that takes it over the limit" with scenarios {
+  script = """
+    policy web base=0 burst=2 window=1s
+    replay 0, 500, 900, 1400, 1450, 2400, 3400
+    """
+  output = """
+    web: base=0s multiplier=2 cap=1m jitter=0 burst=2 window=1s
+    7 crashes, seed 1
+
+    policy  restarts  skipped  downtime  crash-looping
+    web            7        0        0s  declared at 0:00:00.900
+
+    web: base=0s multiplier=2 cap=1m jitter=0 burst=2 window=1s
+    #     crash at  n  backoff  delay   restart at  in window
+    1  0:00:00.000  0       0s     0s  0:00:00.000          1
+    2  0:00:00.500  1       0s     0s  0:00:00.500          2
+    3  0:00:00.900  2       0s     0s  0:00:00.900          3  CRASH-LOOPING
+    4  0:00:01.400  3       0s     0s  0:00:01.400          3  CRASH-LOOPING
+    5  0:00:01.450  4       0s     0s  0:00:01.450          4  still looping
+    6  0:00:02.400  5       0s     0s  0:00:02.400          2
+    7  0:00:03.400  0       0s     0s  0:00:03.400          1
+
+    """
+  with_tool(() => {
+    expect run_script(script) == CommandResult { stdout: output }
+  })
+}
+
+test "a seed gives a random pattern and its jitter" with scenarios {
+  script = """
+    policy web base=2s jitter=0.5 burst=3
+    seed 42
+    replay random count=5
+    """
+  output = """
+    web: base=2s multiplier=2 cap=1m jitter=0.5 burst=3 window=5m
+    seed 42
+    random count=5 gap=10s, seed 42
+
+    policy  restarts  skipped  downtime  crash-looping
+    web            4        1    36.92s  declared at 0:01:06.782
+
+    web: base=2s multiplier=2 cap=1m jitter=0.5 burst=3 window=5m
+    #     crash at  n  backoff    delay   restart at  in window
+    1  0:00:00.000  0       2s   1.167s  0:00:01.167          1
+    2  0:00:19.875  1       4s   3.516s  0:00:23.391          2
+    3  0:00:29.859  2       8s   9.441s  0:00:39.300          3
+    4  0:00:43.986  3      16s  22.796s  0:01:06.782          4  CRASH-LOOPING, 1 skipped
+
+    """
+  with_tool(() => {
+    expect run_script(script) == CommandResult { stdout: output }
+  })
+}

@@ -198,3 +198,57 @@ test "a start-up time that's given twice or alone is refused" with scenarios {
   )
   with_tool(() => { expect run_replay(list) == refused_replay(message) })
 }
+
+test "a crash just as a start-up ends finds the service back, unless it's an outage"
+    with scenarios {
+  script = """
+    policy web base=10s multiplier=1
+    replay 0s..4s 15s startup=5s
+    replay 0s..4s 14999ms startup=5s
+    replay 0s..4s 15s..16s startup=5s
+    """
+  output = """
+    web: base=10s multiplier=1 cap=1m jitter=0 burst=5 window=5m
+    1 crash, 1 outage, life=1s, startup=5s, seed 1
+
+    policy  restarts  skipped  downtime  worst lag  crash-looping
+    web            2        0       30s        11s  never
+
+    web: base=10s multiplier=1 cap=1m jitter=0 burst=5 window=5m
+    outage         from           to  failed starts      back at  lag
+         1  0:00:00.000  0:00:04.000              0  0:00:15.000  11s
+
+    #     crash at  n  backoff  delay   restart at  in window
+    1  0:00:00.000  0      10s    10s  0:00:10.000          1
+    2  0:00:15.000  1      10s    10s  0:00:25.000          2
+    1 crash, 1 outage, life=1s, startup=5s, seed 1
+
+    policy  restarts  skipped  downtime  worst lag  crash-looping
+    web            2        0   29.999s    25.999s  never
+
+    web: base=10s multiplier=1 cap=1m jitter=0 burst=5 window=5m
+    outage         from           to  failed starts      back at      lag
+         1  0:00:00.000  0:00:04.000              0  0:00:29.999  25.999s
+
+    #     crash at  n  backoff  delay   restart at  in window
+    1  0:00:00.000  0      10s    10s  0:00:10.000          1
+    2  0:00:14.999  1      10s    10s  0:00:24.999          2
+    0 crashes, 2 outages, life=1s, startup=5s, seed 1
+
+    policy  restarts  skipped  downtime  worst lag  crash-looping
+    web            2        0       30s        26s  never
+
+    web: base=10s multiplier=1 cap=1m jitter=0 burst=5 window=5m
+    outage         from           to  failed starts      back at  lag
+         1  0:00:00.000  0:00:04.000              0  0:00:30.000  26s
+         2  0:00:15.000  0:00:16.000              0  0:00:30.000  14s
+
+    #     crash at  n  backoff  delay   restart at  in window
+    1  0:00:00.000  0      10s    10s  0:00:10.000          1
+    2  0:00:15.000  1      10s    10s  0:00:25.000          2
+
+    """
+  with_tool(() => {
+    expect run_script(script) == CommandResult { stdout: output }
+  })
+}
