@@ -59,6 +59,7 @@ table BadList  | line: Str                                    | message: Str {
   three_ends   | "1..2..3"                                    | "'2..3' isn't a whole number of milliseconds"
   three_dots   | "0...5s"                                     | "outage: '0...5s' has more than two dots"
   no_unit      | "1.5..2s"                                    | "outage: '1.5..2s' has a unit only on its end"
+  plus_first   | "later life=0 life=0 10m..+15m"              | "outage: '10m..+15m' has a plus sign"
   fraction     | "0..1.5ms"                                   | "'1.5ms' isn't a whole number of milliseconds"
   negative     | "-1s..5s"                                    | "'-1s' isn't between 0 and 1000 years"
   too_late     | "0..1001y"                                   | "'1001y' isn't between 0 and 1000 years"
@@ -74,6 +75,8 @@ table BadList  | line: Str                                    | message: Str {
   bad_startup  | "0s startup=1.5ms"                           | "startup: '1.5ms' isn't a whole number of milliseconds"
   no_startup   | "0s startup="                                | "startup: '' isn't a whole number of milliseconds"
   long_startup | "0s startup=1001y"                           | "startup: '1001y' isn't between 0 and 1000 years"
+  life_first   | "0s join=x startup=x life=x"                 | "life: 'x' isn't"
+  join_last    | "0s join=x startup=x"                        | "startup: 'x' isn't"
   all_alone    | "startup=0 join=1s life=2s"                  | "give crash times or outages too"
   both_alone   | "join=1s life=2s"                            | "give crash times or outages too"
   life_alone   | "life=2s"                                    | "give crash times or outages too"

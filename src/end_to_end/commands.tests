@@ -12,6 +12,8 @@ table Mistake | line: Str           | message: Str {
   seed        | "seed x"            | "seed: can't read 'x' as a whole number"
   seeds       | "seed 1 2"          | "seed takes one number"
   no_policy   | "replay 1s"         | "there's no policy yet, so define one with: policy NAME"
+  no_pattern  | "replay stedy"      | "there's no policy yet, so define one with: policy NAME"
+  list_comma  | "replay 1,500"      | "'1,500' could be one time or several, so drop the comma or put a space after it"
   no_pick     | "pick"              | "there's no policy yet, so define one with: policy NAME"
   bare_policy | "policy"            | "give the policy a name, as in: policy fast"
 }

@@ -144,3 +144,22 @@ test "the rule for a list's commas doesn't reach patterns or other commands" wit
     }
   })
 }
+
+test "outside a list, a word stays whole if its first or last value looks like one number"
+    with scenarios {
+  (typed, first_word) = each(
+    ("1,000..2", "1,000..2"),
+    ("0..1,5s", "0..1,5s"),
+    ("life=1,500", "life=1,500"),
+    ("join=1,500", "join=1,500"),
+    ("1,5startup=2", "1"),
+    ("0..1,500..2", "0..1"),
+    ("0...1,500", "0...1"),
+    ("a.life=1,500", "a.life=1"),
+    ("count=1,500", "count=1"),
+  )
+  with_tool(() => {
+    expect run_script("policy web\npick {typed}\n").stderr
+      == "backoff: line 2: there's no policy named '{first_word}'\n"
+  })
+}
