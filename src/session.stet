@@ -4,6 +4,7 @@ import ./pattern { Pattern, Shape }
 import ./policy { Millis, NamedPolicy, Policy }
 import ./report
 import ./values { format_millis, refuse }
+import ./words { ReplayRequest }
 
 // A pattern is kept in place of its crashes, so that replaying it again follows the current seed.
 type Source = recorded(History) | generated(Pattern)
@@ -80,8 +81,8 @@ pub fn Session.compared(self) -> List<NamedPolicy> {
   })
 }
 
-// Returns the report for a list of times or a pattern, or with no words for the last one again.
-pub fn Session.replay(edit self, words: [Text]) -> Text uses nothing {
+// Returns the report for a list of times, a pattern, or the last of those again.
+pub fn Session.replay(edit self, request: ReplayRequest) -> Text uses nothing {
   claim if fails { identical(self, old self) }
   claim identical(@policies, old @policies)
     and identical(@picked, old @picked)
@@ -90,7 +91,7 @@ pub fn Session.replay(edit self, words: [Text]) -> Text uses nothing {
   // Nothing that was run before can change a report, except by giving the crashes to replay again.
   claim if succeeds {
     @last_source is some(source)
-      and source == (read_source(words) else old @last_source)
+      and source == (read_source(request) else old @last_source)
       and result == report_on(source, (old self).compared(), @seed)
   }
 
@@ -99,7 +100,7 @@ pub fn Session.replay(edit self, words: [Text]) -> Text uses nothing {
     refuse("there's no policy yet, so define one with: policy NAME")
   }
 
-  source = read_source(words)
+  source = read_source(request)
     else @last_source
     else refuse("give crash times or a pattern, as in: replay 0s 5s 20s, or: replay steady")
   text = report_on(source, policies, @seed)
@@ -125,20 +126,16 @@ fn first_line(description: Str, startup: Millis, seed: Int) -> Text {
   "{description}, startup={format_millis(startup)}, seed {seed}"
 }
 
-// Whether the words after `replay` are a list, and not a pattern or a try at one's name.
-pub fn is_list(words: [Text]) -> Bool {
-  words.first() is some(first) and not first.bytes.all(byte => byte.is_letter())
+fn read_source(request: ReplayRequest) -> Source? {
+  match request {
+    :again => none
+    :list(entries) => :recorded(history.read_list(entries))
+    :pattern(name, settings) => :generated(pattern.read_pattern(read_shape(name), settings))
+  }
 }
 
-fn read_source(words: [Text]) -> Source? {
-  first = try words.first()
-  if Shape.from_name(first) is some(shape) {
-    return :generated(pattern.read_pattern(shape, words[1..]))
-  }
-
-  if not is_list(words) {
-    refuse("'{first}' isn't one of these patterns: {Shape.all.map(shape => shape.name).join(", ")}")
-  }
-
-  :recorded(history.read_list(words))
+fn read_shape(name: Str) -> Shape {
+  Shape.from_name(name) else refuse(
+    "'{name}' isn't one of these patterns: {Shape.all.map(shape => shape.name).join(", ")}"
+  )
 }

@@ -1,11 +1,11 @@
 // The shell's commands.
-import time
 import unicode
 import ./dialog { Canceled, Dialog }
 import ./policy { Policy }
 import ./policy_text { Field }
-import ./session { Session, is_list }
+import ./session { Session }
 import ./values { Refusal, refuse }
+import ./words { Typed }
 
 const help = """
   policy NAME          define or change a policy, one question at a time
@@ -60,100 +60,15 @@ type Command = policy | policies | pick | replay | seed | help | quit
 
 pub type Next = carry_on | stop
 
-// A command's words. `unclear` is the first text between spaces that has a comma inside a number.
-data Typed { words: List<Text> = [], unclear: Text? = none }
-
 // Reads the next input and carries it out.
 pub fn step(edit session: Session, edit user: Dialog) -> Next {
   input = user.read_command() else return :stop
-  for typed in split_commands(input) {
+  for typed in words.split_commands(input, word => Command.from_name(word) is not none) {
     if run_command(edit session, user, typed) is :stop { return :stop }
   }
 
   :carry_on
 }
-
-// In pasted text, a line that doesn't begin with a command continues the one before, so that a
-// column of crash times can follow `replay`.
-fn split_commands(input: Str) -> List<Typed> {
-  var commands = List<Typed>()
-  for line in input.lines() {
-    typed = split_words(line)
-    first = typed.words.first() else continue
-    if commands.is_empty() or Command.from_name(first) is not none {
-      commands.push(typed)
-    } else {
-      edit continued = commands[commands.size - 1]
-      continued.words.extend(typed.words)
-      if continued.unclear is none { continued.unclear = typed.unclear }
-    }
-  }
-
-  commands
-}
-
-// Words are parted by spaces or commas. One that begins with # starts a comment.
-fn split_words(line: Str) -> Typed {
-  var typed = Typed {}
-  for spaced in line.words() {
-    text = spaced.trim_chars(",")
-    if typed.unclear is none and has_comma_in_number(text) { typed.unclear = Text(text) }
-    for word in split_at_commas(text) {
-      if word.starts_with("#") { return typed }
-      if not word.is_empty() { typed.words.push(word) }
-    }
-  }
-
-  typed
-}
-
-// Whether a comma that's not in a comment has a digit on each side, and doesn't end a timestamp.
-fn has_comma_in_number(text: Str) -> Bool {
-  var before: Str = ""
-  for after in text.split(',') {
-    if after.starts_with("#") { return false }
-    if is_digit_at(before, before.size - 1) and is_digit_at(after, 0) {
-      (_, outage_end) = before.cut_text("..")
-      if time.parse(outage_end else before) is none { return true }
-    }
-
-    before = after
-  }
-
-  false
-}
-
-fn is_digit_at(text: Str, at: Int) -> Bool { text.get(at) is some(byte) and byte.is_digit() }
-
-const digits = ascii_set("0123456789")
-
-// What looks like one number, as in `seed 61,500` or `steady startup=1,5s`, is left whole, so that
-// its refusal can quote it. A list has the stricter rule of `has_comma_in_number`.
-fn split_at_commas(text: Str) -> List<Str> {
-  if text.has(',') and outer_values(text).any(could_be_one_number) { return [text] }
-  text.split(',').list()
-}
-
-// Returns the text, or the values that stand first and last in it if it has outages or a list's
-// settings.
-fn outer_values(text: Str) -> List<Text> {
-  marked = text.replace("life=", "..").replace("join=", "..").replace("startup=", "..")
-  pieces = marked.split_text("..").map(part => Text(part))
-  [pieces[0], pieces[pieces.size - 1]]
-}
-
-fn could_be_one_number(text: Text) -> Bool {
-  parts = text.split(',').list()
-  if parts.size == 1 or not parts[..parts.size - 1].all(is_digits) { return false }
-
-  is_grouped = parts[0].size <= 3
-    and not parts[0].starts_with("0")
-    and parts[1..].all(part => part.bytes.skip(0, digits) == 3)
-  is_decimal = parts.size == 2 and 0 < parts[1].bytes.skip(0, digits) < parts[1].size
-  is_grouped or is_decimal
-}
-
-fn is_digits(text: Str) -> Bool { 0 < text.size == text.bytes.skip(0, digits) }
 
 fn run_command(edit session: Session, user: Dialog, typed: Typed) -> Next {
   // A command that's refused or canceled changes nothing.
@@ -166,15 +81,11 @@ fn run_command(edit session: Session, user: Dialog, typed: Typed) -> Next {
     refuse("{name} takes nothing after it")
   }
 
-  if command is :replay and is_list(arguments) and typed.unclear is some(text) {
-    refuse("'{text}' could be one time or several, so drop the comma or put a space after it")
-  }
-
   match command {
     :policy => define_policy(edit session, user, arguments)
     :policies => dialog.show(policy_table(session))
     :pick => pick(edit session, user, arguments)
-    :replay => dialog.show_paged(session.replay(arguments))
+    :replay => dialog.show_paged(session.replay(typed.replay_request()))
     :seed => set_seed(edit session, arguments)
     :help => dialog.show(help)
     :quit => return :stop
