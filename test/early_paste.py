@@ -4,7 +4,12 @@
 import re
 from pathlib import Path
 
-from real_terminal import Shell
+from real_terminal import Shell, marked_paste
+
+THOUSAND = b"replay " + b" ".join(b"%ds" % time for time in range(0, 10_000, 10))
+
+# This pager takes all the keys that are waiting, as less does.
+GREEDY_PAGER = "cat >> out; exec < /dev/tty; stty -icanon min 0; cat > /dev/null; stty icanon"
 
 
 def paste_during_replay(redirect, early, late=b"", **variables):
@@ -20,7 +25,6 @@ def paste_during_replay(redirect, early, late=b"", **variables):
     return counts, b"may have cut" in shell.screen
 
 
-THOUSAND = b"replay " + b" ".join(b"%ds" % time for time in range(0, 10_000, 10))
 outcome = paste_during_replay("> out", THOUSAND + b"\r")
 assert outcome in [([b"1,000"], False), ([], True)], outcome
 
@@ -35,13 +39,11 @@ for size in [100, 4096, 9000]:
             outcome = paste_during_replay(redirect, early, late)
             assert outcome in allowed, (size, redirect, early[:8], late, outcome)
 
-    # This pager takes all the keys that are waiting, as less does.
-    pager = "cat >> out; exec < /dev/tty; stty -icanon min 0; cat > /dev/null; stty icanon"
-    outcome = paste_during_replay("", line + b"\r", PAGER=pager)
+    outcome = paste_during_replay("", line + b"\r", PAGER=GREEDY_PAGER)
     assert outcome in allowed, (size, "pager", outcome)
 
 # The terminal may not have stopped marking pastes yet, and may then drop the mark at the end.
-outcome = paste_during_replay("> out", b"\x1b[200~" + THOUSAND + b"\x1b[201~\r")
+outcome = paste_during_replay("> out", marked_paste(THOUSAND) + b"\r")
 assert outcome in [([b"1,000"], False), ([], True)], outcome
 
 # Up doesn't bring back a line that was cut.
@@ -49,6 +51,6 @@ counts, _ = paste_during_replay("> out", THOUSAND + b"\r", b"\x1b[A\r")
 assert set(counts) <= {b"1,000"}, counts
 
 # Each line of a marked paste is checked, when it has been kept from the pager.
-paste = b"\x1b[200~seed\r" + b"replay 0".ljust(9000) + b"7\rseed\x1b[201~\r"
-outcome = paste_during_replay("", paste, PAGER=pager)
+paste = marked_paste(b"seed\r" + b"replay 0".ljust(9000) + b"7\rseed") + b"\r"
+outcome = paste_during_replay("", paste, PAGER=GREEDY_PAGER)
 assert outcome in [([b"2"], False), ([], True)], outcome

@@ -1,7 +1,7 @@
 #!/usr/bin/env -S python3 -B
 # Where the line editor can't run, a real terminal drops the end of a long line, and says nothing.
 # Whatever its length, a list of crashes has to be replayed whole, or else refused.
-from real_terminal import Shell
+from real_terminal import Shell, marked_paste
 
 for term in ["dumb", "xterm"]:
     shell = Shell(TERM=term)
@@ -15,7 +15,7 @@ for term in ["dumb", "xterm"]:
             output = shell.screen[seen:]
             assert b"may have cut" in output and b"crash" not in output, (size, output[-400:])
         else:
-            keys = line if term == "dumb" else b"\x1b[200~" + line + b"\x1b[201~"
+            keys = line if term == "dumb" else marked_paste(line)
             shell.press(keys + b"\r", b"2 crashes", b"2:00:00.000", b"backoff>")
 
     shell.leave()

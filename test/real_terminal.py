@@ -11,6 +11,11 @@ CTRL_C = b"\x03"
 CTRL_D = b"\x04"
 
 
+def marked_paste(text):
+    """Returns the keys that a terminal sends for a paste, if it marks them."""
+    return b"\x1b[200~" + text + b"\x1b[201~"
+
+
 class Shell:
     def __init__(self, redirect="", **variables):
         """`redirect` says where the output goes, as in "> out" or "| tee log"."""

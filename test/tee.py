@@ -4,7 +4,7 @@
 import subprocess
 from pathlib import Path
 
-from real_terminal import CTRL_C, PROGRAM, Shell
+from real_terminal import CTRL_C, PROGRAM, Shell, marked_paste
 
 POLICY = b"policy web base=0"
 
@@ -37,7 +37,7 @@ shell = Shell("| tee log", TERM="xterm")
 shell.press(PASTE + b"\r", b"may have cut", b"backoff>")
 shell.leave()
 shell = Shell("> log", TERM="xterm")
-shell.press(b"\x1b[200~" + POLICY + b"\n" + PASTE + b"\x1b[201~\r")
+shell.press(marked_paste(POLICY + b"\n" + PASTE) + b"\r")
 shell.leave()
 assert b"\n2 crashes" in Path("log").read_bytes()
 
