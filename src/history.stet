@@ -13,7 +13,7 @@ pub data History {
   joined: Size = 0,  // how many more crashes were listed, which `join` replaced by outages
   outages: Outages = [],
   life: Life = 1000,
-  startup: Millis = 0,  // how long after a restart the service begins to serve
+  startup_time: Millis = 0,  // how long after a restart the service begins to serve
   origin: Moment? = none,
 } where crashes.is_sorted()
 
@@ -28,7 +28,7 @@ pub fn History.fixed_crashes(self) -> List<Millis> {
 // Replaces each run of crashes that are at most `gap` apart by an outage.
 fn History.join_runs(edit self, gap: Millis) {
   claim @crashes.size + @joined == (old @crashes).size + old @joined
-  claim @life == old @life and @startup == old @startup and @origin == old @origin
+  claim @life == old @life and @startup_time == old @startup_time and @origin == old @origin
   claim every time: Int {
     outage.is_covered(@outages, time)
       == (outage.is_covered(old @outages, time) or outage.is_in_run(old @crashes, gap, time))
@@ -102,7 +102,10 @@ pub fn read_list(words: [Text]) -> History {
 
   var history = read_entries(words)
   if settings.get("life") is some(text) { history.life = read_life(text) }
-  if settings.get("startup") is some(text) { history.startup = values.read_millis("startup", text) }
+  if settings.get("startup") is some(text) {
+    history.startup_time = values.read_millis("startup", text)
+  }
+
   if settings.get("join") is some(text) { history.join_runs(values.read_millis("join", text)) }
   history
 }

@@ -124,11 +124,11 @@ test "an outage is accepted exactly when there's one way to read it" (start: Amo
   }
 }
 
-test "any start-up time can stand anywhere in a list" (startup: Millis) {
+test "any start-up time can stand anywhere in a list" (startup_time: Millis) {
   var words: List<Text> = ["1m", "0s..5s", "join=2s", "61s", "life=2s"]
   without = read_list(words)
-  words.insert(each(0..=5), "startup={format_millis(startup)}")
-  expect without.startup == 0 and read_list(words) == History { ..without, startup }
+  words.insert(each(0..=5), "startup={format_millis(startup_time)}")
+  expect without.startup_time == 0 and read_list(words) == History { ..without, startup_time }
 }
 
 test "a run of crashes becomes an outage, unless it's all at one instant" {

@@ -23,7 +23,7 @@ pub data Pattern {
   gap: Millis = 10_000,
   size: Count = 5,
   pause: Millis = 600_000,
-  startup: Millis = 0,  // passed on to the history
+  startup_time: Millis = 0,  // passed on to the history
 }
 
 // Reads words such as count=50.
@@ -40,7 +40,10 @@ pub fn read_pattern(shape: Shape, words: [Text]) -> Pattern {
   }
 
   if given.get("pause") is some(text) { pattern.pause = values.read_millis("pause", text) }
-  if given.get("startup") is some(text) { pattern.startup = values.read_millis("startup", text) }
+  if given.get("startup") is some(text) {
+    pattern.startup_time = values.read_millis("startup", text)
+  }
+
   pattern
 }
 
@@ -77,7 +80,7 @@ pub fn Pattern.generate(self, seed: Int) -> History uses nothing {
     }
   }
 
-  claim if succeeds { result.startup == @startup }
+  claim if succeeds { result.startup_time == @startup_time }
   claim if (@count - 1) * @longest_gap() <= max_ms { succeeds }
 
   var rng = random.stream(seed, 1)  // Jitter draws from stream 0, and mustn't echo these gaps.
@@ -96,5 +99,5 @@ pub fn Pattern.generate(self, seed: Int) -> History uses nothing {
     )
   }
 
-  History { crashes, startup: @startup }
+  History { crashes, startup_time: @startup_time }
 }

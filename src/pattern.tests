@@ -74,12 +74,12 @@ test "a pattern that runs too long is refused" {
   expect read_pattern(:steady, ["count=3", "gap=1000y"]).generate(1) fails Refusal { .. }
 }
 
-test "any pattern takes a start-up time, which moves no crash" (startup: Millis, seed: Int) {
+test "any pattern takes a start-up time, which moves no crash" (startup_time: Millis, seed: Int) {
   shape = each(Shape.all)
   without = read_pattern(shape, ["count=7"]).generate(seed)
-  expect without.startup == 0
-  expect read_pattern(shape, ["startup={format_millis(startup)}", "count=7"]).generate(seed)
-    == History { ..without, startup }
+  expect without.startup_time == 0
+  expect read_pattern(shape, ["startup={format_millis(startup_time)}", "count=7"]).generate(seed)
+    == History { ..without, startup_time }
 }
 
 test "a pattern's start-up time is refused if it's bad or given twice" {

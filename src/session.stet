@@ -111,19 +111,19 @@ pub fn Session.replay(edit self, request: ReplayRequest) -> Text uses nothing {
 fn report_on(source: Source, policies: [NamedPolicy], seed: Int) -> Text uses nothing {
   match source {
     :recorded(crashes) => {
-      heading = first_line(crashes.describe(), crashes.startup, seed)
+      heading = first_line(crashes.describe(), crashes.startup_time, seed)
       "{heading}\n\n{report.render(policies, crashes, seed)}"
     }
     :generated(pattern) => {
-      heading = first_line(pattern.describe(), pattern.startup, seed)
+      heading = first_line(pattern.describe(), pattern.startup_time, seed)
       "{heading}\n\n{report.render(policies, pattern.generate(seed), seed)}"
     }
   }
 }
 
-fn first_line(description: Str, startup: Millis, seed: Int) -> Text {
-  if startup == 0 { return "{description}, seed {seed}" }
-  "{description}, startup={format_millis(startup)}, seed {seed}"
+fn first_line(description: Str, startup_time: Millis, seed: Int) -> Text {
+  if startup_time == 0 { return "{description}, seed {seed}" }
+  "{description}, startup={format_millis(startup_time)}, seed {seed}"
 }
 
 fn read_source(request: ReplayRequest) -> Source? {

@@ -7,9 +7,9 @@ import ./timeline { Restart, replay }
 
 // Returns how long each restart spends starting up, which the next crash can cut short. It's 0 for
 // a failed start, whose whole life is downtime already.
-pub fn measure(restarts: [Restart], startup: Millis) -> List<Millis> {
+pub fn measure(restarts: [Restart], startup_time: Millis) -> List<Millis> {
   proved require timeline.never_overlap(restarts)
-  claim is_right(result, restarts, startup)
+  claim is_right(result, restarts, startup_time)
 
   var lengths = List<Millis>()
   for at, restart in restarts {
@@ -17,9 +17,9 @@ pub fn measure(restarts: [Restart], startup: Millis) -> List<Millis> {
       if restart.is_failed_start() {
         0
       } else if restarts.get(at + 1) is some(next) {
-        min(startup, next.crashed_at - restart.time())
+        min(startup_time, next.crashed_at - restart.time())
       } else {
-        startup
+        startup_time
       }
     )
   }
@@ -28,14 +28,14 @@ pub fn measure(restarts: [Restart], startup: Millis) -> List<Millis> {
 }
 
 // A start-up takes its whole time, unless it ends sooner with the next crash.
-pub spec fn is_right(lengths: [Millis], restarts: [Restart], startup: Int) -> Bool {
+pub spec fn is_right(lengths: [Millis], restarts: [Restart], startup_time: Int) -> Bool {
   lengths.size == restarts.size and every at, restart in restarts {
     if restart.is_failed_start() {
       lengths[at] == 0
     } else {
       end = restart.time() + lengths[at]
-      lengths[at] <= startup
-        and (lengths[at] == startup or restarts.get(at + 1)?.crashed_at == end)
+      lengths[at] <= startup_time
+        and (lengths[at] == startup_time or restarts.get(at + 1)?.crashed_at == end)
         and (at + 1 == restarts.size or end <= restarts[at + 1].crashed_at)
     }
   }
@@ -45,20 +45,22 @@ pub spec fn is_right(lengths: [Millis], restarts: [Restart], startup: Int) -> Bo
 pub proof fn fits_between_crashes(
   lengths: [Millis],
   restarts: [Restart],
-  startup: Int,
+  startup_time: Int,
   count: Int,
 ) {
   require 1 <= count <= restarts.size
-  require is_right(lengths, restarts, startup), timeline.never_overlap(restarts)
-  claim timeline.total_downtime(restarts[..count]) + lengths[..count].sum()
-    <= restarts[count - 1].down_until() + lengths[count - 1] - restarts[0].crashed_at
+  require is_right(lengths, restarts, startup_time), timeline.never_overlap(restarts)
+  claim timeline.total_waiting_or_failing(restarts[..count]) + lengths[..count].sum()
+    <= restarts[count - 1].waiting_or_failing_until() + lengths[count - 1] - restarts[0].crashed_at
 
-  if count > 1 { fits_between_crashes(lengths, restarts, startup, count - 1) }
+  if count > 1 {
+    fits_between_crashes(lengths, restarts, startup_time, count - 1)
+  }
 }
 
 // A start-up time never changes the restarts, their delays or their marks, or has a replay refused.
 pub proof fn is_hidden_from_supervisor(policy: Policy, one: History, other: History, seed: Int) {
-  require other == History { ..one, startup: other.startup }
+  require other == History { ..one, startup_time: other.startup_time }
   claim (replay(policy, one, seed) returns _) == (replay(policy, other, seed) returns _)
   claim if replay(policy, one, seed) returns first and replay(policy, other, seed) returns second {
     first.restarts == second.restarts and first.verdicts == second.verdicts
@@ -67,7 +69,8 @@ pub proof fn is_hidden_from_supervisor(policy: Policy, one: History, other: Hist
 
 // With everything else the same, a longer start-up never shows less downtime or less lag.
 pub proof fn slower_is_no_better(policy: Policy, quick: History, slow: History, seed: Int) {
-  require slow == History { ..quick, startup: slow.startup }, quick.startup <= slow.startup
+  require slow == History { ..quick, startup_time: slow.startup_time },
+    quick.startup_time <= slow.startup_time
   claim if replay(policy, quick, seed) returns first and replay(policy, slow, seed) returns second {
     first.downtime() <= second.downtime()
   }
@@ -91,8 +94,8 @@ pub proof fn slower_is_no_better(policy: Policy, quick: History, slow: History, 
         second.recoveries[at],
         first.restarts,
         quick.outages,
-        quick.startup,
-        slow.startup,
+        quick.startup_time,
+        slow.startup_time,
       )
     }
   }

@@ -41,7 +41,7 @@ pub fn Restart.is_failed_start(self) -> Bool { @fails_after is not none }
 
 // A failed start serves nobody, so the service counts as down until it crashes. Any other restart
 // still has its start-up ahead of it at this time.
-pub fn Restart.down_until(self) -> Size {
+pub fn Restart.waiting_or_failing_until(self) -> Size {
   claim result == @crashed_at + @delay + (@fails_after else 0)  // The claims call this too.
 
   @time() + (@fails_after else 0)
@@ -78,27 +78,27 @@ pub fn replay(policy: Policy, history: History, seed: Int) -> Timeline uses noth
   }
 
   claim if succeeds {
-    startup.is_right(result.startups, result.restarts, history.startup)
+    startup.is_right(result.startups, result.restarts, history.startup_time)
   }
 
   claim if succeeds { result.recoveries.size == history.outages.size }
   claim if succeeds {
     every at, found in result.recoveries {
       found.outage == history.outages[at]
-        and recovery.is_right(found, result.restarts, history.outages, history.startup)
+        and recovery.is_right(found, result.restarts, history.outages, history.startup_time)
     }
   }
 
   // The service is never said to be serving during an outage.
   claim if succeeds {
     every away in history.outages {
-      every time in away.from..away.to { is_downtime(result.restarts, time) }
+      every time in away.from..away.to { is_waiting_or_failing(result.restarts, time) }
     }
   }
 
   // Nor is it said to be back before it has had a whole start-up since the outage ended.
   claim if succeeds {
-    every found in result.recoveries { found.lag() >= history.startup }
+    every found in result.recoveries { found.lag() >= history.startup_time }
   }
 
   // A service that's down never crashes, so no downtime is counted twice.
@@ -112,12 +112,12 @@ pub fn replay(policy: Policy, history: History, seed: Int) -> Timeline uses noth
   // The service is never said to be down for longer than from its first crash to its last restart,
   // or with the start-ups, to the end of the last one.
   claim if succeeds and result.restarts.last() is some(last) {
-    total_downtime(result.restarts) <= last.time() - crashes[0]
+    total_waiting_or_failing(result.restarts) <= last.time() - crashes[0]
   }
 
   claim if succeeds and result.restarts.last() is some(last) {
-    total_downtime(result.restarts) + result.startups.sum()
-      <= last.time() + history.startup - crashes[0]
+    total_waiting_or_failing(result.restarts) + result.startups.sum()
+      <= last.time() + history.startup_time - crashes[0]
   }
 
   // The summary names the first restart that's over the burst limit, and "never" means that none
@@ -143,9 +143,9 @@ pub fn replay(policy: Policy, history: History, seed: Int) -> Timeline uses noth
   )
   prove every away in history.outages { crashes.has(away.from) }
   prove every away in history.outages {
-    every time in away.from..away.to { is_downtime(restarts, time) }
+    every time in away.from..away.to { is_waiting_or_failing(restarts, time) }
   } by {
-    reaches_downtime(
+    reaches_wait_or_failure(
       restarts,
       crashes,
       history.outages,
@@ -156,16 +156,17 @@ pub fn replay(policy: Policy, history: History, seed: Int) -> Timeline uses noth
     )
   }
 
-  startups = startup.measure(restarts, history.startup)
-  recoveries = recovery.measure(restarts, history.outages, history.startup)
-  prove every found in recoveries { found.lag() >= history.startup } by {
-    recovery.lag_has_a_startup(found, restarts, history.outages, history.startup)
+  startups = startup.measure(restarts, history.startup_time)
+  recoveries = recovery.measure(restarts, history.outages, history.startup_time)
+  prove every found in recoveries { found.lag() >= history.startup_time } by {
+    recovery.lag_has_a_startup(found, restarts, history.outages, history.startup_time)
   }
 
   prove if restarts.last() is some(last) {
-    total_downtime(restarts) + startups.sum() <= last.time() + history.startup - crashes[0]
+    total_waiting_or_failing(restarts) + startups.sum()
+      <= last.time() + history.startup_time - crashes[0]
   } by {
-    startup.fits_between_crashes(startups, restarts, history.startup, restarts.size)
+    startup.fits_between_crashes(startups, restarts, history.startup_time, restarts.size)
     prove restarts[0].crashed_at == crashes[0]
   }
 
@@ -192,7 +193,7 @@ fn schedule_restarts(
   }
 
   claim if succeeds and result.last() is some(last) {
-    total_downtime(result) <= last.time() - crashes[0]
+    total_waiting_or_failing(result) <= last.time() - crashes[0]
   }
 
   var backoffs = backoff.delays(policy, crashes.size)
@@ -208,10 +209,12 @@ fn schedule_restarts(
     invariant if restarts.last() is some(last) {
       last.failures < restarts.size
         and (every done in 0..next { crashes[done] <= last.time() })
-        and (every later in next..crashes.size { last.down_until() <= crashes[later] })
+        and (every later in next..crashes.size {
+          last.waiting_or_failing_until() <= crashes[later]
+        })
         and (not last.is_failed_start()
           or last.fails_after == life
-          or crashes.get(next) == last.down_until())
+          or crashes.get(next) == last.waiting_or_failing_until())
     }
 
     invariant next == next_crash(restarts, restarts.size)
@@ -219,7 +222,7 @@ fn schedule_restarts(
     invariant failed_starts == total_failed_starts(restarts) <= max_failed_starts
     invariant total_fixed(restarts) + total_skipped(restarts) == next
     invariant if restarts.last() is some(last) {
-      total_downtime(restarts) <= last.down_until() - crashes[0]
+      total_waiting_or_failing(restarts) <= last.waiting_or_failing_until() - crashes[0]
     }
 
     failures = if restarts.last() is some(last) {
@@ -259,8 +262,10 @@ fn schedule_restarts(
 
 // If a fixed crash comes just as a failed start's life ends, only the fixed one happens.
 fn coming_crash(restarts: [Restart], next_fixed: Millis?) -> (Cause, CrashTime)? {
-  if restarts.last() is some(last) and last.is_failed_start() and next_fixed != last.down_until() {
-    return (:end_of_life, last.down_until())
+  if restarts.last() is some(last)
+      and last.is_failed_start()
+      and next_fixed != last.waiting_or_failing_until() {
+    return (:end_of_life, last.waiting_or_failing_until())
   }
 
   (:fixed, try next_fixed)
@@ -314,7 +319,7 @@ pub spec fn follows_outages(restarts: [Restart], outages: [Outage], life: Int) -
       and (restart.fails_after else 0) <= life
       and (at == 0
         or not restarts[at - 1].is_failed_start()
-        or restart.crashed_at == restarts[at - 1].down_until())
+        or restart.crashed_at == restarts[at - 1].waiting_or_failing_until())
       and (restart.cause is :fixed or (at > 0 and restarts[at - 1].fails_after == life))
   }
 }
@@ -332,13 +337,15 @@ pub spec fn is_complete(restarts: [Restart], crashes: [Millis]) -> Bool {
     }
 }
 
-pub spec fn is_downtime(restarts: [Restart], time: Int) -> Bool {
-  any restart in restarts { restart.crashed_at <= time < restart.down_until() }
+pub spec fn is_waiting_or_failing(restarts: [Restart], time: Int) -> Bool {
+  any restart in restarts {
+    restart.crashed_at <= time < restart.waiting_or_failing_until()
+  }
 }
 
 // Follows the restarts from `at` on, until one is down at `time`. The outage that includes that
 // time starts with the fixed crash at position `start`.
-proof fn reaches_downtime(
+proof fn reaches_wait_or_failure(
   restarts: [Restart],
   crashes: [Millis],
   outages: [Outage],
@@ -355,23 +362,27 @@ proof fn reaches_downtime(
   require next_crash(restarts, at) <= start
     or (at < restarts.size and crashes[start] <= restarts[at].crashed_at <= time)
   decreases restarts.size - at
-  claim is_downtime(restarts, time)
+  claim is_waiting_or_failing(restarts, time)
 
-  if restarts[at].down_until() <= time {
-    reaches_downtime(restarts, crashes, outages, life, start, time, at + 1)
+  if restarts[at].waiting_or_failing_until() <= time {
+    reaches_wait_or_failure(restarts, crashes, outages, life, start, time, at + 1)
   }
 }
 
 pub spec fn never_overlap(restarts: [Restart]) -> Bool {
-  every at in 1..restarts.size { restarts[at - 1].down_until() <= restarts[at].crashed_at }
+  every at in 1..restarts.size {
+    restarts[at - 1].waiting_or_failing_until() <= restarts[at].crashed_at
+  }
 }
 
 // From a restart that isn't a failed start until the next crash, the supervisor sees the service
 // up.
 pub proof fn is_up_between(restarts: [Restart], at: Int, time: Int) {
-  require never_overlap(restarts), 0 <= at < restarts.size, restarts[at].down_until() <= time
+  require never_overlap(restarts),
+    0 <= at < restarts.size,
+    restarts[at].waiting_or_failing_until() <= time
   require at + 1 == restarts.size or time < restarts[at + 1].crashed_at
-  claim not is_downtime(restarts, time)
+  claim not is_waiting_or_failing(restarts, time)
 }
 
 // The position of the first fixed crash that the first `count` restarts don't account for.
@@ -391,8 +402,8 @@ pub spec fn is_first_over_limit(time: Size?, times: [Size], policy: Policy) -> B
   }
 }
 
-pub spec fn total_downtime(restarts: [Restart]) -> Int {
-  restarts.sum(restart => restart.down_until() - restart.crashed_at)
+pub spec fn total_waiting_or_failing(restarts: [Restart]) -> Int {
+  restarts.sum(restart => restart.waiting_or_failing_until() - restart.crashed_at)
 }
 
 pub spec fn total_fixed(restarts: [Restart]) -> Int {
@@ -412,7 +423,7 @@ pub fn Timeline.first_declared(self) -> Size? {
 }
 
 pub fn Timeline.downtime(self) -> Int {
-  claim result == total_downtime(@restarts) + @startups.sum()
+  claim result == total_waiting_or_failing(@restarts) + @startups.sum()
 
   @restarts.sum(restart => Int(restart.delay) + (restart.fails_after else 0))
     + @startups.sum(length => Int(length))

@@ -9,7 +9,7 @@ fn timeline_of(
   startup_time: Millis = 0,
   seed: Int = 1,
 ) -> Timeline {
-  replay(policy, History { crashes, outages, life: 5, startup: startup_time }, seed)
+  replay(policy, History { crashes, outages, life: 5, startup_time }, seed)
 }
 
 fn Timeline.times(self) -> List<Size> { @restarts.map(restart => restart.time()) }
@@ -165,7 +165,7 @@ test "agrees with a supervisor that ticks" (
   }
 
   policy = Policy { base, multiplier: 2, cap, jitter: 0, burst, window }
-  timeline = replay(policy, History { crashes, outages, life, startup: startup_time }, 1)
+  timeline = replay(policy, History { crashes, outages, life, startup_time }, 1)
   expect timeline.times() == times
   expect timeline.declared_times() == declared
   expect timeline.first_declared() == declared.first()
@@ -294,9 +294,10 @@ test "a longer start-up changes nothing for the supervisor, and never shows less
   seed: Int,
 ) {
   policy = drawn.policy()
-  history = History { ..drawn.history(), startup: each(0, startup_time) }
+  history = History { ..drawn.history(), startup_time: each(0, startup_time) }
   quick = replay(policy, history, seed)
-  slow = replay(policy, History { ..history, startup: history.startup + extra_startup }, seed)
+  slow =
+    replay(policy, History { ..history, startup_time: history.startup_time + extra_startup }, seed)
   expect slow.restarts == quick.restarts and slow.verdicts == quick.verdicts
   expect slow.downtime() >= quick.downtime()
   for at, found in slow.recoveries { expect found.lag() >= quick.recoveries[at].lag() }
