@@ -18,6 +18,17 @@ pub spec fn is_over_limit(times: [Size], at: Int, policy: Policy) -> Bool {
   count_in_window(times, at, policy) > policy.burst
 }
 
+pub spec fn is_first_over_limit(time: Size?, times: [Size], policy: Policy) -> Bool {
+  some(declared) = time
+    else return every at in 0..times.size { not is_over_limit(times, at, policy) }
+
+  any at in 0..times.size {
+    times[at] == declared
+      and is_over_limit(times, at, policy)
+      and every before in 0..at { not is_over_limit(times, before, policy) }
+  }
+}
+
 // Returns a verdict for each of the restart times.
 pub fn judge(times: [Size], policy: Policy) -> List<Verdict> {
   proved require times.is_sorted()

@@ -1,7 +1,8 @@
 // How the service came through each outage.
 import ./outage { Outage, Outages }
 import ./policy { Millis }
-import ./timeline { Restart }
+import ./restart { Restart }
+import ./schedule_rules as rules
 
 pub data Recovery { outage: Outage, failed_starts: Size, back_at: Size } where outage.to <= back_at
 
@@ -124,8 +125,8 @@ pub proof fn lag_has_a_startup(
   outages: [Outage],
   startup_time: Millis,
 ) {
-  require is_right(recovery, restarts, outages, startup_time), timeline.never_overlap(restarts)
-  require timeline.is_waiting_or_failing(restarts, recovery.outage.to - 1)
+  require is_right(recovery, restarts, outages, startup_time), rules.never_overlap(restarts)
+  require rules.is_waiting_or_failing(restarts, recovery.outage.to - 1)
   claim recovery.lag() >= startup_time
 }
 
@@ -140,9 +141,9 @@ pub proof fn slower_is_back_later(
 ) {
   require first.outage == second.outage, quick <= slow, second.lag() >= slow
   require is_right(first, restarts, outages, quick), is_right(second, restarts, outages, slow)
-  require timeline.never_overlap(restarts)
+  require rules.never_overlap(restarts)
   require every away in outages {
-    every time in away.from..away.to { timeline.is_waiting_or_failing(restarts, time) }
+    every time in away.from..away.to { rules.is_waiting_or_failing(restarts, time) }
   }
 
   claim first.back_at <= second.back_at
@@ -150,6 +151,6 @@ pub proof fn slower_is_back_later(
   prove every at, restart in restarts {
     if begins_serving(restarts, at, outages, slow) { begins_serving(restarts, at, outages, quick) }
   } by {
-    if quick < slow { timeline.is_up_between(restarts, at, restart.time() + quick) }
+    if quick < slow { rules.is_up_between(restarts, at, restart.time() + quick) }
   }
 }

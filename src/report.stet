@@ -5,7 +5,8 @@ import ./crash_loop { Status }
 import ./history { History }
 import ./policy { NamedPolicy }
 import ./policy_text
-import ./timeline { Restart, Timeline }
+import ./restart { Restart }
+import ./timeline { Timeline }
 import ./values { format_millis, refuse }
 
 const year_10000 = Moment.from_seconds(253_402_300_800)

@@ -3,12 +3,14 @@
 import ./history { History }
 import ./policy { Millis, Policy }
 import ./recovery
-import ./timeline { Restart, replay }
+import ./restart { Restart }
+import ./schedule_rules as rules
+import ./timeline { replay }
 
 // Returns how long each restart spends starting up, which the next crash can cut short. It's 0 for
 // a failed start, whose whole life is downtime already.
 pub fn measure(restarts: [Restart], startup_time: Millis) -> List<Millis> {
-  proved require timeline.never_overlap(restarts)
+  proved require rules.never_overlap(restarts)
   claim is_right(result, restarts, startup_time)
 
   var lengths = List<Millis>()
@@ -49,8 +51,8 @@ pub proof fn fits_between_crashes(
   count: Int,
 ) {
   require 1 <= count <= restarts.size
-  require is_right(lengths, restarts, startup_time), timeline.never_overlap(restarts)
-  claim timeline.total_waiting_or_failing(restarts[..count]) + lengths[..count].sum()
+  require is_right(lengths, restarts, startup_time), rules.never_overlap(restarts)
+  claim rules.total_waiting_or_failing(restarts[..count]) + lengths[..count].sum()
     <= restarts[count - 1].waiting_or_failing_until() + lengths[count - 1] - restarts[0].crashed_at
 
   if count > 1 {

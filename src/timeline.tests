@@ -1,3 +1,6 @@
+import ./outage { Outage }
+import ./policy { max_ms }
+
 const doubling = Policy { base: 100, multiplier: 2, cap: 1000, jitter: 0, burst: 2, window: 5000 }
 const level = Policy { ..doubling, base: 10, multiplier: 1 }
 
