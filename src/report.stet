@@ -6,6 +6,7 @@ import ./history { History }
 import ./policy { NamedPolicy }
 import ./policy_text
 import ./restart { Restart }
+import ./schedule
 import ./timeline { Timeline }
 import ./values { format_millis, refuse }
 
@@ -32,7 +33,7 @@ pub fn render(policies: [NamedPolicy], history: History, seed: Int) -> Text uses
   for named in policies {
     replayed = timeline.replay(named.policy, history, seed) catch _ {
       refuse(
-        "policy {named.name} would make over {timeline.max_failed_starts.with_commas()} failed starts, so try a shorter outage or a longer life"
+        "policy {named.name} would make over {schedule.max_failed_starts.with_commas()} failed starts, so try a shorter outage or a longer life"
       )
     }
 

@@ -1,4 +1,5 @@
-import ./outage { Outage }
+import random
+import ./outage { Outage, Outages }
 import ./policy { max_ms }
 
 const doubling = Policy { base: 100, multiplier: 2, cap: 1000, jitter: 0, burst: 2, window: 5000 }
