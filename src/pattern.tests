@@ -1,5 +1,5 @@
 import ./policy { Policy }
-import ./timeline
+import ./simulation
 import ./values { Refusal }
 
 test "a steady pattern crashes at even gaps" {
@@ -36,7 +36,7 @@ test "jitter doesn't echo the random gaps of the same seed" {
   drawn = gaps(read_pattern(:random, ["count=21", "gap=1000s"]).generate(seed).crashes)
   policy = Policy { base: 1_000_000, multiplier: 1, cap: 1_000_000, jitter: 1, burst: 0, window: 1 }
   far_apart = read_pattern(:steady, ["count=20", "gap=1h"]).generate(seed)
-  delays = timeline.replay(policy, far_apart, seed).restarts.map(restart => Int(restart.delay))
+  delays = simulation.replay(policy, far_apart, seed).restarts.map(restart => Int(restart.delay))
   expect delays.size == 20
   expect not delays.any(delay => drawn.has(delay))
 }

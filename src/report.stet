@@ -7,6 +7,7 @@ import ./policy { NamedPolicy }
 import ./policy_text
 import ./restart { Restart }
 import ./schedule
+import ./simulation
 import ./timeline { Timeline }
 import ./values { format_millis, refuse }
 
@@ -16,7 +17,7 @@ pub fn render(policies: [NamedPolicy], history: History, seed: Int) -> Text uses
   // Each policy is shown with its own timeline, whichever others it's compared with.
   claim if succeeds {
     result.ends_with(policies.flat_map(named => {
-      replayed = timeline.replay(named.policy, history, seed)
+      replayed = simulation.replay(named.policy, history, seed)
       title(named).bytes
         + outage_table(replayed, history.origin).bytes
         + timeline_table(replayed, history.origin).bytes
@@ -31,7 +32,7 @@ pub fn render(policies: [NamedPolicy], history: History, seed: Int) -> Text uses
   var summary: List<List<Text>> = [["policy"] + figures + ["crash-looping"]]
   var timelines = ""
   for named in policies {
-    replayed = timeline.replay(named.policy, history, seed) catch _ {
+    replayed = simulation.replay(named.policy, history, seed) catch _ {
       refuse(
         "policy {named.name} would make over {schedule.max_failed_starts.with_commas()} failed starts, so try a shorter outage or a longer life"
       )

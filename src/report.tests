@@ -138,7 +138,7 @@ test "the printed report reads back as the timelines that were computed" (
   summary = sections[0].lines()
   expect summary.size == 1 + compared.size
   for place, named in compared {
-    replayed = timeline.replay(named.policy, history, seed)
+    replayed = simulation.replay(named.policy, history, seed)
     expect summary[1 + place].starts_with("{named.name} ")
     expect_summary(summary[1 + place], replayed, crashes.size, origin)
 
@@ -172,7 +172,7 @@ test "a printed report with outages reads back as the timeline that was computed
   }
 
   jittery = NamedPolicy { name: "jittery", policy: Policy { ..eager.policy, jitter: 0.5 } }
-  replayed = timeline.replay(jittery.policy, history, seed)
+  replayed = simulation.replay(jittery.policy, history, seed)
   text = render([jittery], history, seed)
   sections = text.split_text("\n\n").map(section => section.lines())
   expect sections.map(lines => lines.size) == [2, 2 + outages.size, 1 + replayed.restarts.size]

@@ -1,11 +1,8 @@
 // How long the service takes to serve after each restart. The supervisor knows nothing of this, so
 // it's worked out from restarts that have already been scheduled.
-import ./history { History }
-import ./policy { Millis, Policy }
-import ./recovery
+import ./policy { Millis }
 import ./restart { Restart }
 import ./schedule_rules as rules
-import ./timeline { replay }
 
 // Returns how long each restart spends starting up, which the next crash can cut short. It's 0 for
 // a failed start, whose whole life is downtime already.
@@ -58,52 +55,4 @@ pub proof fn fits_between_crashes(
   if count > 1 {
     fits_between_crashes(lengths, restarts, startup_time, count - 1)
   }
-}
-
-// A start-up time never changes the restarts, their delays or their marks, or has a replay refused.
-pub proof fn is_hidden_from_supervisor(policy: Policy, one: History, other: History, seed: Int) {
-  require other == History { ..one, startup_time: other.startup_time }
-  claim (replay(policy, one, seed) returns _) == (replay(policy, other, seed) returns _)
-  claim if replay(policy, one, seed) returns first and replay(policy, other, seed) returns second {
-    first.restarts == second.restarts and first.verdicts == second.verdicts
-  }
-}
-
-// With everything else the same, a longer start-up never shows less downtime or less lag.
-pub proof fn slower_is_no_better(policy: Policy, quick: History, slow: History, seed: Int) {
-  require slow == History { ..quick, startup_time: slow.startup_time },
-    quick.startup_time <= slow.startup_time
-  claim if replay(policy, quick, seed) returns first and replay(policy, slow, seed) returns second {
-    first.downtime() <= second.downtime()
-  }
-
-  claim if replay(policy, quick, seed) returns first and replay(policy, slow, seed) returns second {
-    every at, found in first.recoveries { found.lag() <= second.recoveries[at].lag() }
-  }
-
-  claim if replay(policy, quick, seed) returns first and replay(policy, slow, seed) returns second {
-    (first.worst_lag() else 0) <= (second.worst_lag() else 0)
-  }
-
-  if replay(policy, quick, seed) returns first and replay(policy, slow, seed) returns second {
-    prove first.restarts == second.restarts
-    sum_grows(first.startups, second.startups)
-    prove every at, found in first.recoveries {
-      found.back_at <= second.recoveries[at].back_at
-    } by {
-      recovery.slower_is_back_later(
-        found,
-        second.recoveries[at],
-        first.restarts,
-        quick.outages,
-        quick.startup_time,
-        slow.startup_time,
-      )
-    }
-  }
-}
-
-proof fn sum_grows(shorter: [Millis], longer: [Millis]) {
-  require shorter.size == longer.size, every at, length in shorter { length <= longer[at] }
-  claim shorter.sum() <= longer.sum()
 }

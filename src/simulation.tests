@@ -1,6 +1,7 @@
 import random
 import ./outage { Outage, Outages }
 import ./policy { max_ms }
+import ./recovery { Recovery }
 
 const doubling = Policy { base: 100, multiplier: 2, cap: 1000, jitter: 0, burst: 2, window: 5000 }
 const level = Policy { ..doubling, base: 10, multiplier: 1 }
