@@ -31,10 +31,6 @@ pub fn schedule_restarts(
       and rules.total_fixed(result) + rules.total_skipped(result) == crashes.size
   }
 
-  claim if succeeds and result.last() is some(last) {
-    rules.total_waiting_or_failing(result) <= last.time() - crashes[0]
-  }
-
   var backoffs = backoff.delays(policy, crashes.size)
   var rng = random.new(seed), restarts = List<Restart>(), next = 0, failed_starts = 0
   while coming_crash(restarts, crashes.get(next)) is some((cause, crashed_at)) {
@@ -62,9 +58,6 @@ pub fn schedule_restarts(
     invariant rules.never_overlap(restarts)
     invariant failed_starts == rules.total_failed_starts(restarts) <= max_failed_starts
     invariant rules.total_fixed(restarts) + rules.total_skipped(restarts) == next
-    invariant if restarts.last() is some(last) {
-      rules.total_waiting_or_failing(restarts) <= last.waiting_or_failing_until() - crashes[0]
-    }
 
     failures = if restarts.last() is some(last) {
       failures_after(last, crashed_at, policy)

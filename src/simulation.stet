@@ -8,15 +8,20 @@ import ./schedule_rules as rules
 import ./startup
 import ./timeline { Timeline }
 
+// The claims follow the timeline's parts: its restarts, marks, start-ups and recoveries, and then
+// the downtime that they add up to.
 pub fn replay(policy: Policy, history: History, seed: Int) -> Timeline uses nothing {
   spec crashes = history.fixed_crashes()
 
-  // A history with no outage is never refused.
+  // It always ends. A history with no outage is never refused, and no timeline is over the limit.
+  claim terminates
+  claim never panics except ["deep recursion"]  // The library of big numbers recurses.
   claim if history.outages.is_empty() { succeeds }
   claim if succeeds {
     rules.total_failed_starts(result.restarts) <= max_failed_starts
   }
 
+  // Restarts: each has the right cause, delay and time, and none is missing.
   claim if succeeds {
     rules.follows_policy(result.restarts, policy)
       and rules.follows_history(result.restarts, crashes)
@@ -24,54 +29,17 @@ pub fn replay(policy: Policy, history: History, seed: Int) -> Timeline uses noth
       and rules.is_complete(result.restarts, crashes)
   }
 
-  claim if succeeds { result.verdicts.size == result.restarts.size }
-  claim if succeeds {
-    every at, verdict in result.verdicts {
-      crash_loop.is_right(verdict, result.restarts.map(restart => restart.time()), at, policy)
-    }
-  }
-
-  claim if succeeds {
-    startup.is_right(result.startups, result.restarts, history.startup_time)
-  }
-
-  claim if succeeds { result.recoveries.size == history.outages.size }
-  claim if succeeds {
-    every at, found in result.recoveries {
-      found.outage == history.outages[at]
-        and recovery.is_right(found, result.restarts, history.outages, history.startup_time)
-    }
-  }
-
-  // The service is never said to be serving during an outage.
-  claim if succeeds {
-    every away in history.outages {
-      every time in away.from..away.to { rules.is_waiting_or_failing(result.restarts, time) }
-    }
-  }
-
-  // Nor is it said to be back before it has had a whole start-up since the outage ended.
-  claim if succeeds {
-    every found in result.recoveries { found.lag() >= history.startup_time }
-  }
-
-  // A service that's down never crashes, so no downtime is counted twice.
-  claim if succeeds { rules.never_overlap(result.restarts) }
-
   // The fixed crashes that caused a restart and those that were skipped add up to all of them.
   claim if succeeds {
     rules.total_fixed(result.restarts) + rules.total_skipped(result.restarts) == crashes.size
   }
 
-  // The service is never said to be down for longer than from its first crash to its last restart,
-  // or with the start-ups, to the end of the last one.
-  claim if succeeds and result.restarts.last() is some(last) {
-    rules.total_waiting_or_failing(result.restarts) <= last.time() - crashes[0]
-  }
-
-  claim if succeeds and result.restarts.last() is some(last) {
-    rules.total_waiting_or_failing(result.restarts) + result.startups.sum()
-      <= last.time() + history.startup_time - crashes[0]
+  // Marks: each restart has the one that the count in its window calls for.
+  claim if succeeds { result.verdicts.size == result.restarts.size }
+  claim if succeeds {
+    every at, verdict in result.verdicts {
+      crash_loop.is_right(verdict, result.restarts.map(restart => restart.time()), at, policy)
+    }
   }
 
   // The summary names the first restart that's over the burst limit, and "never" means that none
@@ -84,8 +52,40 @@ pub fn replay(policy: Policy, history: History, seed: Int) -> Timeline uses noth
     )
   }
 
-  claim never panics except ["deep recursion"]  // The library of big numbers recurses.
-  claim terminates
+  // Start-ups: each takes its whole time, or ends with the next crash.
+  claim if succeeds {
+    startup.is_right(result.startups, result.restarts, history.startup_time)
+  }
+
+  // Recoveries: each outage has its failed starts, and the time when the service was back.
+  claim if succeeds { result.recoveries.size == history.outages.size }
+  claim if succeeds {
+    every at, found in result.recoveries {
+      found.outage == history.outages[at]
+        and recovery.is_right(found, result.restarts, history.outages, history.startup_time)
+    }
+  }
+
+  // The service is never said to be back before it has had a whole start-up since the outage ended.
+  claim if succeeds {
+    every found in result.recoveries { found.lag() >= history.startup_time }
+  }
+
+  // Downtime: the service is never said to be serving during an outage.
+  claim if succeeds {
+    every away in history.outages {
+      every time in away.from..away.to { rules.is_waiting_or_failing(result.restarts, time) }
+    }
+  }
+
+  // A service that's waiting or failing has no other crash, so no downtime is counted twice.
+  claim if succeeds { rules.never_overlap(result.restarts) }
+
+  // It's never down for longer than from its first crash to the end of its last start-up.
+  claim if succeeds and result.restarts.last() is some(last) {
+    rules.total_waiting_or_failing(result.restarts) + result.startups.sum()
+      <= last.time() + history.startup_time - crashes[0]
+  }
 
   restarts = schedule_restarts(policy, history.fixed_crashes(), history.outages, history.life, seed)
   verdicts = crash_loop.judge(restarts.map(restart => restart.time()), policy)

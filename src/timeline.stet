@@ -19,6 +19,7 @@ pub fn Timeline.first_declared(self) -> Size? {
   @restarts[at].time()
 }
 
+// The downtime that the report shows: the delays, the failed starts and the start-ups.
 pub fn Timeline.downtime(self) -> Int {
   claim result == rules.total_waiting_or_failing(@restarts) + @startups.sum()
 
