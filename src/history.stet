@@ -1,8 +1,7 @@
-// A crash history, and how one is read from a list of times, outages and settings.
-import time
+// A crash history: the crashes and outages that a policy is tried on.
 import ./outage { Outage, Outages }
 import ./policy { Millis }
-import ./values { format_millis, refuse }
+import ./values { format_millis }
 
 // How long a start lasts in an outage.
 pub type Life = Millis where it >= 1
@@ -26,7 +25,7 @@ pub fn History.fixed_crashes(self) -> List<Millis> {
 }
 
 // Replaces each run of crashes that are at most `gap` apart by an outage.
-fn History.join_runs(edit self, gap: Millis) {
+pub fn History.join_runs(edit self, gap: Millis) {
   claim @crashes.size + @joined == (old @crashes).size + old @joined
   claim @life == old @life and @startup_time == old @startup_time and @origin == old @origin
   claim every time: Int {
@@ -61,159 +60,4 @@ pub fn History.describe(self) -> Text {
   if @joined > 0 { text.add(" ({@joined.with_commas()} joined)") }
   if @outages.is_empty() { return text }
   "{text}, {@outages.size.with_noun("outage", "outages")}, life={format_millis(@life)}"
-}
-
-fn is_setting(word: Str) -> Bool { word.has('=') }
-
-fn is_outage(word: Str) -> Bool { not is_setting(word) and word.contains("..") }
-
-fn is_crash(word: Str) -> Bool { not is_setting(word) and not is_outage(word) }
-
-// Reads crash times, outages such as 0s..10m, and settings. They can be in any order.
-pub fn read_list(words: [Text]) -> History {
-  claim if succeeds {
-    result.crashes.size + result.joined == words.count(word => is_crash(word))
-  }
-
-  // No crash is lost, repeated or moved.
-  claim if succeeds and result.joined == 0 {
-    is_permutation(result.crashes, listed_crashes(words, result.origin))
-  }
-
-  // Nothing is joined unless it's asked for, and no word that isn't a time is taken for one.
-  claim if succeeds and not words.any(word => word.starts_with("join=")) { result.joined == 0 }
-  claim if succeeds {
-    every word in words { is_readable(word, result.origin) }
-  }
-
-  // This comes first, so that a length after a timestamp gets the same answer.
-  if words.first_where(word => is_outage(word) and word.contains("..+")) is some(signed) {
-    refuse(
-      "outage: '{signed}' has a plus sign, "
-        + "but an outage is written FROM..TO, as in 10m..25m for one that lasts 15m"
-    )
-  }
-
-  settings =
-    values.read_assignments(words.filter(word => is_setting(word)), ["life", "join", "startup"])
-  if 0 < settings.size == words.size {
-    refuse("give crash times or outages too, as in: replay 0s..10m 25m life=2s")
-  }
-
-  var history = read_entries(words)
-  if settings.get("life") is some(text) { history.life = read_life(text) }
-  if settings.get("startup") is some(text) {
-    history.startup_time = values.read_millis("startup", text)
-  }
-
-  if settings.get("join") is some(text) { history.join_runs(values.read_millis("join", text)) }
-  history
-}
-
-// Reads the words that aren't settings.
-fn read_entries(words: [Text]) -> History {
-  claim if succeeds {
-    result.joined == 0 and is_permutation(result.crashes, listed_crashes(words, result.origin))
-  }
-
-  claim if succeeds {
-    every word in words { is_readable(word, result.origin) }
-  }
-
-  claim if succeeds {
-    typed = words.filter(word => is_outage(word)).map(word => read_outage(word, result.origin))
-    every time: Int {
-      outage.is_covered(result.outages, time) == outage.is_covered(typed, time)
-    }
-  }
-
-  origin = find_origin(words)
-  var crashes = List<Millis>(), outages = List<Outage>()
-  for at, word in words {
-    invariant every done in 0..at { is_readable(words[done], origin) }
-    invariant crashes == listed_crashes(words[..at], origin)
-    invariant outages == words[..at]
-      .filter(each_word => is_outage(each_word))
-      .map(each_word => read_outage(each_word, origin))
-
-    if is_crash(word) {
-      crashes.push(read_time(word, origin))
-    } else if is_outage(word) {
-      outages.push(read_outage(word, origin))
-    }
-  }
-
-  History { crashes: crashes.sorted(), outages: outage.merge(outages), origin }
-}
-
-fn read_life(text: Str) -> Life {
-  Life.of(values.read_millis("life", text)) else refuse("life: it has to be at least 1ms")
-}
-
-// Times count from the start, such as 90s, or else are all RFC 3339 timestamps. Returns the
-// earliest if they're timestamps.
-fn find_origin(words: [Text]) -> Moment? {
-  if not words.any(word => word.has(':') and not is_setting(word)) { return none }
-
-  var earliest = Int.max_value()
-  for word in words {
-    if is_setting(word) { continue }
-    for stamp in word.split_text("..") { earliest = min(earliest, read_timestamp(stamp)) }
-  }
-
-  Moment.from_ms(earliest)
-}
-
-fn read_outage(word: Str, origin: Moment?) -> Outage {
-  // Otherwise 0...5s would quietly end at half a second.
-  if word.contains("...") {
-    refuse("outage: '{word}' has more than two dots between its ends")
-  }
-
-  (first, some(second)) = word.cut_text("..") else panic("an outage has two dots")
-  if is_nonzero_number(first) and has_unit(second) {
-    refuse("outage: '{word}' has a unit only on its end, so give its start one too, as in 10m..15m")
-  }
-
-  from = read_time(first, origin)
-  to = read_time(second, origin)
-  if from >= to { refuse("outage: '{word}' has to start before it ends") }
-  Outage { from, to }
-}
-
-fn is_nonzero_number(text: Str) -> Bool { text.to_float() is some(number) and number != 0.0 }
-
-fn has_unit(text: Str) -> Bool {
-  text.to_int() is none and time.parse_duration(text) is not none
-}
-
-spec fn is_readable(word: Str, origin: Moment?) -> Bool {
-  if not is_crash(word) { return true }
-  if origin is none {
-    values.read_millis("crash time", word) returns _
-  } else {
-    time.parse(word) is not none
-  }
-}
-
-// How many milliseconds from the start the word stands for, if it's a time.
-spec fn offset(word: Str, origin: Moment?) -> Int {
-  some(start) = origin else return values.read_millis("crash time", word) catch _ { 0 }
-  (time.parse(word)?.ms() else 0) - start.ms()
-}
-
-spec fn listed_crashes(words: [Text], origin: Moment?) -> [Int] {
-  words.filter(word => is_crash(word)).map(word => offset(word, origin))
-}
-
-fn read_time(word: Str, origin: Moment?) -> Millis {
-  some(start) = origin else return values.read_millis("crash time", word)
-  Millis.of(read_timestamp(word) - start.ms()) else refuse("the crashes span more than 1000 years")
-}
-
-// Returns the milliseconds since 1970.
-fn read_timestamp(word: Str) -> Int {
-  moment = time.parse(word)
-    else refuse("crash time: '{word}' isn't a timestamp such as 2026-03-01T09:30:00Z")
-  moment.ms()
 }

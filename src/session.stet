@@ -1,4 +1,5 @@
 // What the user has set up in the shell.
+import ./crash_list
 import ./history { History }
 import ./pattern { Pattern, Shape }
 import ./policy { Millis, NamedPolicy, Policy }
@@ -129,7 +130,7 @@ fn first_line(description: Str, startup_time: Millis, seed: Int) -> Text {
 fn read_source(request: ReplayRequest) -> Source? {
   match request {
     :again => none
-    :list(entries) => :recorded(history.read_list(entries))
+    :list(entries) => :recorded(crash_list.read_list(entries))
     :pattern(name, settings) => :generated(pattern.read_pattern(read_shape(name), settings))
   }
 }

@@ -1,4 +1,4 @@
-import ./values { Refusal }
+import ./values { Refusal, format_millis }
 
 test "times are sorted, and repeats are kept" {
   expect read_list(["1m", "0", "1.5s", "1500"]) == History { crashes: [0, 1500, 1500, 60_000] }
