@@ -13,21 +13,22 @@ fn is_outage(word: Str) -> Bool { not is_setting(word) and word.contains("..") }
 
 fn is_crash(word: Str) -> Bool { not is_setting(word) and not is_outage(word) }
 
-// Reads crash times, outages such as 0s..10m, and settings. They can be in any order.
-pub fn read_list(words: [Text]) -> History {
+// Reads crash times, outages such as 0s..10m, and settings, which can be in any order. Returns the
+// history and the start-up time.
+pub fn read_list(words: [Text]) -> (History, Millis) {
   claim if succeeds {
-    result.crashes.size + result.joined == words.count(word => is_crash(word))
+    result.0.crashes.size + result.0.joined == words.count(word => is_crash(word))
   }
 
   // No crash is lost, repeated or moved.
-  claim if succeeds and result.joined == 0 {
-    is_permutation(result.crashes, listed_crashes(words, result.origin))
+  claim if succeeds and result.0.joined == 0 {
+    is_permutation(result.0.crashes, listed_crashes(words, result.0.origin))
   }
 
   // Nothing is joined unless it's asked for, and no word that isn't a time is taken for one.
-  claim if succeeds and not words.any(word => word.starts_with("join=")) { result.joined == 0 }
+  claim if succeeds and not words.any(word => word.starts_with("join=")) { result.0.joined == 0 }
   claim if succeeds {
-    every word in words { is_readable(word, result.origin) }
+    every word in words { is_readable(word, result.0.origin) }
   }
 
   refuse_signed_ends(words)
@@ -39,12 +40,9 @@ pub fn read_list(words: [Text]) -> History {
 
   var history = read_entries(words)
   if settings.get("life") is some(text) { history.life = read_life(text) }
-  if settings.get("startup") is some(text) {
-    history.startup_time = values.read_millis("startup", text)
-  }
-
+  startup_time = values.read_startup_time(settings)
   if settings.get("join") is some(text) { history.join_runs(values.read_millis("join", text)) }
-  history
+  (history, startup_time)
 }
 
 // Reads the words that aren't settings.

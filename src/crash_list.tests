@@ -1,28 +1,35 @@
 import ./values { Refusal, format_millis }
 
+// Reads a list that gives no start-up time.
+fn history_of(words: [Text]) -> History {
+  (history, startup_time) = read_list(words)
+  expect startup_time == 0
+  history
+}
+
 test "times are sorted, and repeats are kept" {
-  expect read_list(["1m", "0", "1.5s", "1500"]) == History { crashes: [0, 1500, 1500, 60_000] }
+  expect history_of(["1m", "0", "1.5s", "1500"]) == History { crashes: [0, 1500, 1500, 60_000] }
 }
 
 test "timestamps count from the earliest, whatever their zones" {
-  history = read_list(["2026-03-01T09:30:02.500900Z", "2026-03-01T10:30:00+01:00"])
+  history = history_of(["2026-03-01T09:30:02.500900Z", "2026-03-01T10:30:00+01:00"])
   expect history == History { crashes: [0, 2500], origin: time.parse("2026-03-01T09:30:00Z") }
 }
 
 test "a fraction of a millisecond is dropped before 1970 too" {
-  expect read_list(["1969-12-31T23:59:59.9995Z", "1970-01-01T00:00:00Z"]).crashes == [0, 1]
+  expect history_of(["1969-12-31T23:59:59.9995Z", "1970-01-01T00:00:00Z"]).crashes == [0, 1]
 }
 
 test "a bad time, a mixed list and a huge span are refused" {
-  expect read_list(["1s", "later"]) fails Refusal { .. }
-  expect read_list(["2026-03-01T09:30:00Z", "5s"]) fails Refusal { .. }
-  expect read_list(["0001-01-01T00:00:00Z", "9999-01-01T00:00:00Z"]) fails Refusal {
+  expect history_of(["1s", "later"]) fails Refusal { .. }
+  expect history_of(["2026-03-01T09:30:00Z", "5s"]) fails Refusal { .. }
+  expect history_of(["0001-01-01T00:00:00Z", "9999-01-01T00:00:00Z"]) fails Refusal {
     message: "the crashes span more than 1000 years",
   }
 }
 
 test "any list of times is accepted, and read back in order" (times: List<Millis>) {
-  expect read_list(times.map(ms => format_millis(ms))) == History { crashes: times.sorted() }
+  expect history_of(times.map(ms => format_millis(ms))) == History { crashes: times.sorted() }
 }
 
 test "any list of timestamps is accepted, and read back in order" (
@@ -30,20 +37,20 @@ test "any list of timestamps is accepted, and read back in order" (
   others: List<Millis>,
 ) {
   times = others + [one]
-  history = read_list(times.map(ms => time.format_ms(Moment.from_ms(ms))))
+  history = history_of(times.map(ms => time.format_ms(Moment.from_ms(ms))))
   expect history.crashes[0] == 0
   expect history.crashes.map(ms => history.origin.map(start => start.ms() + ms))
     == times.sorted().map(ms => some(Int(ms)))
 }
 
 test "outages and a life can stand anywhere among the crashes" {
-  expect read_list(["9s..12s", "1m", "life=2s", "1.5s..9000", "5s"])
+  expect history_of(["9s..12s", "1m", "life=2s", "1.5s..9000", "5s"])
     == History { crashes: [5000, 60_000], outages: [Outage { from: 1500, to: 12_000 }], life: 2000 }
 }
 
 test "an outage's timestamps count from the earliest in the list" {
   words: List<Text> = ["2026-03-01T09:30:05Z", "2026-03-01T10:30:00+01:00..2026-03-01T09:30:02.5Z"]
-  expect read_list(words) == History {
+  expect history_of(words) == History {
     crashes: [5000],
     outages: [Outage { from: 0, to: 2500 }],
     origin: time.parse("2026-03-01T09:30:00Z"),
@@ -84,7 +91,7 @@ table BadList  | line: Str                                    | message: Str {
 
 test "a bad outage or setting is refused, with the reason" {
   bad = each(BadList.all)
-  message = read_list(bad.line.words().map(word => Text(word))).describe() catch e { e.message }
+  message = read_list(bad.line.words().map(word => Text(word))).0.describe() catch e { e.message }
   expect message.contains(bad.message)
 }
 
@@ -93,10 +100,10 @@ test "any outage is accepted, as times or as timestamps" (one: Millis, other: Mi
   to = max(one, other)
   if from == to { return }
 
-  expect read_list(["{format_millis(from)}..{format_millis(to)}", "life={format_millis(life)}"])
+  expect history_of(["{format_millis(from)}..{format_millis(to)}", "life={format_millis(life)}"])
     == History { crashes: [], outages: [Outage { from, to }], life }
   stamps = [from, to].map(ms => time.format_ms(Moment.from_ms(ms)))
-  expect read_list([stamps.join("..")]) == History {
+  expect history_of([stamps.join("..")]) == History {
     crashes: [],
     outages: [Outage { from: 0, to: to - from }],
     origin: Moment.from_ms(from),
@@ -117,22 +124,22 @@ test "an outage is accepted exactly when there's one way to read it" (start: Amo
   // A plain start could share the end's unit, and a plus sign could give the outage's length.
   is_clear = end_sign == "" and (start == 0 or start_unit != "" or end_unit == "")
   if is_clear and start * start_ms < end * end_ms {
-    expect read_list([word]).outages == [Outage { from: start * start_ms, to: end * end_ms }]
+    expect history_of([word]).outages == [Outage { from: start * start_ms, to: end * end_ms }]
   } else {
-    message = read_list([word]).describe() catch e { e.message }
+    message = history_of([word]).describe() catch e { e.message }
     expect message.starts_with("outage: '{word}'") and message.contains(", as in ") != is_clear
   }
 }
 
 test "any start-up time can stand anywhere in a list" (startup_time: Millis) {
   var words: List<Text> = ["1m", "0s..5s", "join=2s", "61s", "life=2s"]
-  without = read_list(words)
+  without = history_of(words)
   words.insert(each(0..=5), "startup={format_millis(startup_time)}")
-  expect without.startup_time == 0 and read_list(words) == History { ..without, startup_time }
+  expect read_list(words) == (without, startup_time)
 }
 
 test "a run of crashes becomes an outage, unless it's all at one instant" {
-  history = read_list(["9", "join=3", "0", "3", "5", "5", "9", "13", "14", "0"])
+  history = history_of(["9", "join=3", "0", "3", "5", "5", "9", "13", "14", "0"])
   expect history == History {
     crashes: [9, 9],
     joined: 7,
@@ -140,11 +147,11 @@ test "a run of crashes becomes an outage, unless it's all at one instant" {
   }
 
   expect history.describe() == "9 crashes (7 joined), 2 outages, life=1s"
-  expect read_list(["0", "0", "1", "join=0"]) == History { crashes: [0, 0, 1] }
+  expect history_of(["0", "0", "1", "join=0"]) == History { crashes: [0, 0, 1] }
 }
 
 test "a run is merged with the outages that it touches, but their ends join no crash" {
-  expect read_list(["10..20", "9", "20", "22", "15", "join=2"])
+  expect history_of(["10..20", "9", "20", "22", "15", "join=2"])
     == History { crashes: [9, 15], joined: 2, outages: [Outage { from: 10, to: 22 }] }
 }
 
@@ -171,5 +178,5 @@ test "join agrees with taking the runs one at a time" (gaps: List<Tiny>, join: T
     }
   }
 
-  expect read_list(words.reversed()) == expected
+  expect history_of(words.reversed()) == expected
 }

@@ -12,7 +12,6 @@ pub data History {
   joined: Size = 0,  // how many more crashes were listed, which `join` replaced by outages
   outages: Outages = [],
   life: Life = 1000,
-  startup_time: Millis = 0,  // how long after a restart the service begins to serve
   origin: Moment? = none,
 } where crashes.is_sorted()
 
@@ -27,7 +26,7 @@ pub fn History.fixed_crashes(self) -> List<Millis> {
 // Replaces each run of crashes that are at most `gap` apart by an outage.
 pub fn History.join_runs(edit self, gap: Millis) {
   claim @crashes.size + @joined == (old @crashes).size + old @joined
-  claim @life == old @life and @startup_time == old @startup_time and @origin == old @origin
+  claim @life == old @life and @origin == old @origin
   claim every time: Int {
     outage.is_covered(@outages, time)
       == (outage.is_covered(old @outages, time) or outage.is_in_run(old @crashes, gap, time))

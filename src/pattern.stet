@@ -23,11 +23,10 @@ pub data Pattern {
   gap: Millis = 10_000,
   size: Count = 5,
   pause: Millis = 600_000,
-  startup_time: Millis = 0,  // passed on to the history
 }
 
-// Reads words such as count=50.
-pub fn read_pattern(shape: Shape, words: [Text]) -> Pattern {
+// Reads words such as count=50. Returns the pattern and the start-up time.
+pub fn read_pattern(shape: Shape, words: [Text]) -> (Pattern, Millis) {
   given = values.read_assignments(words, shape.settings.words().map(word => Text(word)))
   var pattern = Pattern { shape }
   if given.get("count") is some(text) {
@@ -40,11 +39,7 @@ pub fn read_pattern(shape: Shape, words: [Text]) -> Pattern {
   }
 
   if given.get("pause") is some(text) { pattern.pause = values.read_millis("pause", text) }
-  if given.get("startup") is some(text) {
-    pattern.startup_time = values.read_millis("startup", text)
-  }
-
-  pattern
+  (pattern, values.read_startup_time(given))
 }
 
 pub fn Pattern.describe(self) -> Text {
@@ -80,7 +75,6 @@ pub fn Pattern.generate(self, seed: Int) -> History uses nothing {
     }
   }
 
-  claim if succeeds { result.startup_time == @startup_time }
   claim if (@count - 1) * @longest_gap() <= max_ms { succeeds }
 
   var rng = random.stream(seed, 1)  // Jitter draws from stream 0, and mustn't echo these gaps.
@@ -99,5 +93,5 @@ pub fn Pattern.generate(self, seed: Int) -> History uses nothing {
     )
   }
 
-  History { crashes, startup_time: @startup_time }
+  History { crashes }
 }

@@ -3,7 +3,7 @@ import time
 import unicode { Align }
 import ./crash_loop { Status }
 import ./history { History }
-import ./policy { NamedPolicy }
+import ./policy { Millis, NamedPolicy }
 import ./policy_text
 import ./restart { Restart }
 import ./schedule
@@ -13,11 +13,12 @@ import ./values { format_millis, refuse }
 
 const year_10000 = Moment.from_seconds(253_402_300_800)
 
-pub fn render(policies: [NamedPolicy], history: History, seed: Int) -> Text uses nothing {
+pub fn render(policies: [NamedPolicy], history: History, startup_time: Millis, seed: Int) -> Text
+    uses nothing {
   // Each policy is shown with its own timeline, whichever others it's compared with.
   claim if succeeds {
     result.ends_with(policies.flat_map(named => {
-      replayed = simulation.replay(named.policy, history, seed)
+      replayed = simulation.replay(named.policy, history, startup_time, seed)
       title(named).bytes
         + outage_table(replayed, history.origin).bytes
         + timeline_table(replayed, history.origin).bytes
@@ -32,7 +33,7 @@ pub fn render(policies: [NamedPolicy], history: History, seed: Int) -> Text uses
   var summary: List<List<Text>> = [["policy"] + figures + ["crash-looping"]]
   var timelines = ""
   for named in policies {
-    replayed = simulation.replay(named.policy, history, seed) catch _ {
+    replayed = simulation.replay(named.policy, history, startup_time, seed) catch _ {
       refuse(
         "policy {named.name} would make over {schedule.max_failed_starts.with_commas()} failed starts, so try a shorter outage or a longer life"
       )

@@ -1,5 +1,5 @@
 import ./outage { Outage }
-import ./policy { Millis, Policy }
+import ./policy { Policy }
 import ./values { Refusal }
 
 const eager = NamedPolicy {
@@ -13,7 +13,7 @@ const patient = NamedPolicy {
 }
 
 test "the policies are compared, and then each has its timeline" {
-  expect render([eager, patient], History { crashes: [0, 1000, 2000, 3000, 3500, 3_600_000] }, 1)
+  expect render([eager, patient], History { crashes: [0, 1000, 2000, 3000, 3500, 3_600_000] }, 0, 1)
     == """
       policy   restarts  skipped  downtime  crash-looping
       eager           5        1      1.6s  declared at 0:00:02.400
@@ -38,7 +38,7 @@ test "the policies are compared, and then each has its timeline" {
 
 test "with outages, the summary has the worst lag and each policy has a table of them" {
   outages: List<Outage> = [Outage { from: 1000, to: 4000 }, Outage { from: 60_000, to: 60_001 }]
-  expect render([patient], History { crashes: [1200], outages, life: 500 }, 1) == """
+  expect render([patient], History { crashes: [1200], outages, life: 500 }, 0, 1) == """
     policy   restarts  skipped  downtime  worst lag  crash-looping
     patient         3        1      6.5s         2s  never
 
@@ -68,8 +68,8 @@ test "a policy's timeline doesn't depend on what it's compared with" (
 ) {
   crashes = History { crashes: [0, 1000, 5000, 60_000, 61_000] }
   mine = NamedPolicy { name: "mine", policy: second }
-  alone = render([mine], crashes, seed)
-  compared = render([NamedPolicy { name: "other", policy: first }, mine], crashes, seed)
+  alone = render([mine], crashes, 0, seed)
+  compared = render([NamedPolicy { name: "other", policy: first }, mine], crashes, 0, seed)
   (_, some(own_timeline)) = alone.cut_text("\n\n") else panic("a blank line follows the summary")
   expect compared.ends_with(own_timeline)
 }
@@ -132,13 +132,13 @@ test "the printed report reads back as the timelines that were computed" (
   ]
   for at, policy in policies { compared.push(NamedPolicy { name: "p{at}", policy }) }
 
-  text = render(compared, history, seed)
+  text = render(compared, history, 0, seed)
   sections = text.split_text("\n\n").list()
   expect sections.size == 1 + compared.size
   summary = sections[0].lines()
   expect summary.size == 1 + compared.size
   for place, named in compared {
-    replayed = simulation.replay(named.policy, history, seed)
+    replayed = simulation.replay(named.policy, history, 0, seed)
     expect summary[1 + place].starts_with("{named.name} ")
     expect_summary(summary[1 + place], replayed, crashes.size, origin)
 
@@ -172,8 +172,8 @@ test "a printed report with outages reads back as the timeline that was computed
   }
 
   jittery = NamedPolicy { name: "jittery", policy: Policy { ..eager.policy, jitter: 0.5 } }
-  replayed = simulation.replay(jittery.policy, history, seed)
-  text = render([jittery], history, seed)
+  replayed = simulation.replay(jittery.policy, history, 0, seed)
+  text = render([jittery], history, 0, seed)
   sections = text.split_text("\n\n").map(section => section.lines())
   expect sections.map(lines => lines.size) == [2, 2 + outages.size, 1 + replayed.restarts.size]
 
@@ -198,7 +198,7 @@ test "a printed report with outages reads back as the timeline that was computed
 test "a policy that would make too many failed starts is named" {
   spin = NamedPolicy { name: "spin", policy: Policy { ..eager.policy, base: 0 } }
   history = History { crashes: [], outages: [Outage { from: 0, to: 1_000_001 }], life: 1 }
-  expect render([patient, spin], history, 1) fails Refusal {
+  expect render([patient, spin], history, 0, 1) fails Refusal {
     message: "policy spin would make over 1,000,000 failed starts, so try a shorter outage or a longer life",
   }
 }

@@ -1,14 +1,9 @@
 // What the user has set up in the shell.
-import ./crash_list
-import ./history { History }
-import ./pattern { Pattern, Shape }
-import ./policy { Millis, NamedPolicy, Policy }
+import ./policy { NamedPolicy, Policy }
 import ./report
-import ./values { format_millis, refuse }
+import ./source { Source, read_source }
+import ./values { refuse }
 import ./words { ReplayRequest }
-
-// A pattern is kept in place of its crashes, so that replaying it again follows the current seed.
-type Source = recorded(History) | generated(Pattern)
 
 pub type Session {
   pub readonly policies: Map<Text, Policy>,
@@ -96,47 +91,21 @@ pub fn Session.replay(edit self, request: ReplayRequest) -> Text uses nothing {
       and result == report_on(source, (old self).compared(), @seed)
   }
 
-  policies = @compared()
-  if policies.is_empty() {
-    refuse("there's no policy yet, so define one with: policy NAME")
-  }
-
+  @require_policy()
   source = read_source(request)
     else @last_source
     else refuse("give crash times or a pattern, as in: replay 0s 5s 20s, or: replay steady")
-  text = report_on(source, policies, @seed)
+  text = report_on(source, @compared(), @seed)
   @last_source = source
   text
 }
 
 fn report_on(source: Source, policies: [NamedPolicy], seed: Int) -> Text uses nothing {
-  match source {
-    :recorded(crashes) => {
-      heading = first_line(crashes.describe(), crashes.startup_time, seed)
-      "{heading}\n\n{report.render(policies, crashes, seed)}"
-    }
-    :generated(pattern) => {
-      heading = first_line(pattern.describe(), pattern.startup_time, seed)
-      "{heading}\n\n{report.render(policies, pattern.generate(seed), seed)}"
-    }
+  // The start-up time reaches the timelines, for a pattern as for a list.
+  claim if succeeds {
+    result.ends_with(report.render(policies, source.history(seed), source.startup_time, seed))
   }
-}
 
-fn first_line(description: Str, startup_time: Millis, seed: Int) -> Text {
-  if startup_time == 0 { return "{description}, seed {seed}" }
-  "{description}, startup={format_millis(startup_time)}, seed {seed}"
-}
-
-fn read_source(request: ReplayRequest) -> Source? {
-  match request {
-    :again => none
-    :list(entries) => :recorded(crash_list.read_list(entries))
-    :pattern(name, settings) => :generated(pattern.read_pattern(read_shape(name), settings))
-  }
-}
-
-fn read_shape(name: Str) -> Shape {
-  Shape.from_name(name) else refuse(
-    "'{name}' isn't one of these patterns: {Shape.all.map(shape => shape.name).join(", ")}"
-  )
+  tables = report.render(policies, source.history(seed), source.startup_time, seed)
+  "{source.describe()}, seed {seed}\n\n{tables}"
 }

@@ -1,3 +1,5 @@
+import ./history { History }
+import ./pattern { Pattern }
 import ./policy_text { defaults }
 import ./values { Refusal }
 
@@ -60,9 +62,9 @@ test "the seed reaches both the jitter and a random pattern" (seed: Int) {
   policies = session.compared()
   drawn = Pattern { shape: :random, count: 3 }.generate(seed)
   expect session.replay_typed("random count=3")
-    == "random count=3 gap=10s, seed {seed}\n\n{report.render(policies, drawn, seed)}"
+    == "random count=3 gap=10s, seed {seed}\n\n{report.render(policies, drawn, 0, seed)}"
   expect session.replay_typed("1m")
-    == "1 crash, seed {seed}\n\n{report.render(policies, History { crashes: [60_000] }, seed)}"
+    == "1 crash, seed {seed}\n\n{report.render(policies, History { crashes: [60_000] }, 0, seed)}"
 }
 
 test "replaying again takes the last crashes that were accepted, and the policies as they are now" {

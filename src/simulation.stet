@@ -10,7 +10,8 @@ import ./timeline { Timeline }
 
 // The claims follow the timeline's parts: its restarts, marks, start-ups and recoveries, and then
 // the downtime that they add up to.
-pub fn replay(policy: Policy, history: History, seed: Int) -> Timeline uses nothing {
+pub fn replay(policy: Policy, history: History, startup_time: Millis, seed: Int) -> Timeline
+    uses nothing {
   spec crashes = history.fixed_crashes()
 
   // It always ends. A history with no outage is never refused, and no timeline is over the limit.
@@ -54,7 +55,7 @@ pub fn replay(policy: Policy, history: History, seed: Int) -> Timeline uses noth
 
   // Start-ups: each takes its whole time, or ends with the next crash.
   claim if succeeds {
-    startup.is_right(result.startups, result.restarts, history.startup_time)
+    startup.is_right(result.startups, result.restarts, startup_time)
   }
 
   // Recoveries: each outage has its failed starts, and the time when the service was back.
@@ -62,13 +63,13 @@ pub fn replay(policy: Policy, history: History, seed: Int) -> Timeline uses noth
   claim if succeeds {
     every at, found in result.recoveries {
       found.outage == history.outages[at]
-        and recovery.is_right(found, result.restarts, history.outages, history.startup_time)
+        and recovery.is_right(found, result.restarts, history.outages, startup_time)
     }
   }
 
   // The service is never said to be back before it has had a whole start-up since the outage ended.
   claim if succeeds {
-    every found in result.recoveries { found.lag() >= history.startup_time }
+    every found in result.recoveries { found.lag() >= startup_time }
   }
 
   // Downtime: the service is never said to be serving during an outage.
@@ -84,7 +85,7 @@ pub fn replay(policy: Policy, history: History, seed: Int) -> Timeline uses noth
   // It's never down for longer than from its first crash to the end of its last start-up.
   claim if succeeds and result.restarts.last() is some(last) {
     rules.total_waiting_or_failing(result.restarts) + result.startups.sum()
-      <= last.time() + history.startup_time - crashes[0]
+      <= last.time() + startup_time - crashes[0]
   }
 
   restarts = schedule_restarts(policy, history.fixed_crashes(), history.outages, history.life, seed)
@@ -110,17 +111,17 @@ pub fn replay(policy: Policy, history: History, seed: Int) -> Timeline uses noth
     )
   }
 
-  startups = startup.measure(restarts, history.startup_time)
-  recoveries = recovery.measure(restarts, history.outages, history.startup_time)
-  prove every found in recoveries { found.lag() >= history.startup_time } by {
-    recovery.lag_has_a_startup(found, restarts, history.outages, history.startup_time)
+  startups = startup.measure(restarts, startup_time)
+  recoveries = recovery.measure(restarts, history.outages, startup_time)
+  prove every found in recoveries { found.lag() >= startup_time } by {
+    recovery.lag_has_a_startup(found, restarts, history.outages, startup_time)
   }
 
   prove if restarts.last() is some(last) {
     rules.total_waiting_or_failing(restarts) + startups.sum()
-      <= last.time() + history.startup_time - crashes[0]
+      <= last.time() + startup_time - crashes[0]
   } by {
-    startup.fits_between_crashes(startups, restarts, history.startup_time, restarts.size)
+    startup.fits_between_crashes(startups, restarts, startup_time, restarts.size)
     prove restarts[0].crashed_at == crashes[0]
   }
 
@@ -128,31 +129,47 @@ pub fn replay(policy: Policy, history: History, seed: Int) -> Timeline uses noth
 }
 
 // A start-up time never changes the restarts, their delays or their marks, or has a replay refused.
-pub proof fn is_hidden_from_supervisor(policy: Policy, one: History, other: History, seed: Int) {
-  require other == History { ..one, startup_time: other.startup_time }
-  claim (replay(policy, one, seed) returns _) == (replay(policy, other, seed) returns _)
-  claim if replay(policy, one, seed) returns first and replay(policy, other, seed) returns second {
+pub proof fn is_hidden_from_supervisor(
+  policy: Policy,
+  history: History,
+  one: Millis,
+  other: Millis,
+  seed: Int,
+) {
+  claim (replay(policy, history, one, seed) returns _)
+    == (replay(policy, history, other, seed) returns _)
+  claim if replay(policy, history, one, seed) returns first
+      and replay(policy, history, other, seed) returns second {
     first.restarts == second.restarts and first.verdicts == second.verdicts
   }
 }
 
 // With everything else the same, a longer start-up never shows less downtime or less lag.
-pub proof fn slower_is_no_better(policy: Policy, quick: History, slow: History, seed: Int) {
-  require slow == History { ..quick, startup_time: slow.startup_time },
-    quick.startup_time <= slow.startup_time
-  claim if replay(policy, quick, seed) returns first and replay(policy, slow, seed) returns second {
+pub proof fn slower_is_no_better(
+  policy: Policy,
+  history: History,
+  quick: Millis,
+  slow: Millis,
+  seed: Int,
+) {
+  require quick <= slow
+  claim if replay(policy, history, quick, seed) returns first
+      and replay(policy, history, slow, seed) returns second {
     first.downtime() <= second.downtime()
   }
 
-  claim if replay(policy, quick, seed) returns first and replay(policy, slow, seed) returns second {
+  claim if replay(policy, history, quick, seed) returns first
+      and replay(policy, history, slow, seed) returns second {
     every at, found in first.recoveries { found.lag() <= second.recoveries[at].lag() }
   }
 
-  claim if replay(policy, quick, seed) returns first and replay(policy, slow, seed) returns second {
+  claim if replay(policy, history, quick, seed) returns first
+      and replay(policy, history, slow, seed) returns second {
     (first.worst_lag() else 0) <= (second.worst_lag() else 0)
   }
 
-  if replay(policy, quick, seed) returns first and replay(policy, slow, seed) returns second {
+  if replay(policy, history, quick, seed) returns first
+      and replay(policy, history, slow, seed) returns second {
     prove first.restarts == second.restarts
     sum_grows(first.startups, second.startups)
     prove every at, found in first.recoveries {
@@ -162,9 +179,9 @@ pub proof fn slower_is_no_better(policy: Policy, quick: History, slow: History, 
         found,
         second.recoveries[at],
         first.restarts,
-        quick.outages,
-        quick.startup_time,
-        slow.startup_time,
+        history.outages,
+        quick,
+        slow,
       )
     }
   }

@@ -14,7 +14,7 @@ fn timeline_of(
   startup_time: Millis = 0,
   seed: Int = 1,
 ) -> Timeline {
-  replay(policy, History { crashes, outages, life: 5, startup_time }, seed)
+  replay(policy, History { crashes, outages, life: 5 }, startup_time, seed)
 }
 
 fn Timeline.times(self) -> List<Size> { @restarts.map(restart => restart.time()) }
@@ -170,7 +170,7 @@ test "agrees with a supervisor that ticks" (
   }
 
   policy = Policy { base, multiplier: 2, cap, jitter: 0, burst, window }
-  timeline = replay(policy, History { crashes, outages, life, startup_time }, 1)
+  timeline = replay(policy, History { crashes, outages, life }, startup_time, 1)
   expect timeline.times() == times
   expect timeline.declared_times() == declared
   expect timeline.first_declared() == declared.first()
@@ -238,7 +238,7 @@ test "the backoff keeps growing through an outage" {
 test "the longest life and delay at the latest time don't overflow" {
   slow = Policy { ..level, base: max_ms - 1, cap: max_ms }
   history = History { crashes: [], outages: [Outage { from: 0, to: max_ms }], life: max_ms }
-  expect replay(slow, history, 1).times() == [max_ms - 1, 3 * max_ms - 2]
+  expect replay(slow, history, 0, 1).times() == [max_ms - 1, 3 * max_ms - 2]
 }
 
 test "the crashes that a policy met give it the same timeline as a plain list" (
@@ -247,7 +247,7 @@ test "the crashes that a policy met give it the same timeline as a plain list" (
 ) {
   policy = drawn.policy()
   history = drawn.history()
-  timeline = replay(policy, history, seed)
+  timeline = replay(policy, history, 0, seed)
   met = history.fixed_crashes()
     + timeline.restarts
       .filter(restart => restart.cause is :end_of_life)
@@ -299,10 +299,10 @@ test "a longer start-up changes nothing for the supervisor, and never shows less
   seed: Int,
 ) {
   policy = drawn.policy()
-  history = History { ..drawn.history(), startup_time: each(0, startup_time) }
-  quick = replay(policy, history, seed)
-  slow =
-    replay(policy, History { ..history, startup_time: history.startup_time + extra_startup }, seed)
+  history = drawn.history()
+  shorter = each(0, startup_time)
+  quick = replay(policy, history, shorter, seed)
+  slow = replay(policy, history, shorter + extra_startup, seed)
   expect slow.restarts == quick.restarts and slow.verdicts == quick.verdicts
   expect slow.downtime() >= quick.downtime()
   for at, found in slow.recoveries { expect found.lag() >= quick.recoveries[at].lag() }

@@ -89,3 +89,9 @@ pub fn read_assignments(words: [Text], known: [Text]) -> Map<Text, Text> {
 
   assignments
 }
+
+// Reads the one setting that lists and patterns share.
+pub fn read_startup_time(settings: Map<Text, Text>) -> Millis {
+  text = settings.get("startup") else return 0
+  read_millis("startup", text)
+}
