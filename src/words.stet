@@ -5,6 +5,7 @@
 // - Anywhere else, `pick 1,2` has to be two names. So `split_at_commas` only leaves whole what
 //   looks like one number, as in `seed 61,500`, and the command's own refusal then quotes it.
 import time
+import ./crash_list
 import ./values { refuse }
 
 // A command's name, and then its arguments.
@@ -81,21 +82,27 @@ fn is_digit_at(text: Str, at: Int) -> Bool { text.get(at) is some(byte) and byte
 
 // Applies the rule for commas outside a list.
 fn split_at_commas(text: Str) -> List<Str> {
-  if text.has(',') and outer_values(text).any(could_be_one_number) { return [text] }
+  if text.has(',') and begins_or_ends_with_number(text) { return [text] }
   text.split(',').list()
 }
 
-// Returns the text, or the values that stand first and last in it if it has outages or a list's
-// settings.
-fn outer_values(text: Str) -> List<Text> {
-  marked = text.replace("life=", "..").replace("join=", "..").replace("startup=", "..")
-  pieces = marked.split_text("..").map(part => Text(part))
-  [pieces[0], pieces[pieces.size - 1]]
+const setting_marks: List<Text> = crash_list.setting_names.map(name => "{name}=")
+
+// Looks at the first value in the text, and the last. An outage's dots part values, and a list's
+// setting counts as those dots. That shows outside a list too, in what a refusal quotes for
+// `replay steady startup=1,500` or `replay steady 0..1,5s`.
+fn begins_or_ends_with_number(text: Str) -> Bool {
+  var dotted = Text(text)
+  for mark in setting_marks { dotted = dotted.replace(mark, "..") }
+  parts = dotted.split_text("..").list()
+  could_be_one_number(parts[0]) or could_be_one_number(parts[parts.size - 1])
 }
 
 const digits = ascii_set("0123456789")
 
-fn could_be_one_number(text: Text) -> Bool {
+// Whether its commas group digits, as in 61,500, or one is a decimal comma before a unit, as in
+// 1,5s.
+fn could_be_one_number(text: Str) -> Bool {
   parts = text.split(',').list()
   if parts.size == 1 or not parts[..parts.size - 1].all(is_digits) { return false }
 
