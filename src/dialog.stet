@@ -91,7 +91,7 @@ fn Dialog.read_from_script(edit self) -> prompt.LineResult {
 fn read_with_editor(edit editor: prompt.Input, label: Str) -> prompt.LineResult {
   terminal.prompt(screen => with Stdin = Keyboard {}, ScreenIo = screen {
     ScreenIo.hold()  // From here on the terminal cuts nothing, but it may have done so already.
-    keyboard.check_next_line()
+    keyboard.drop_next_line_if_cut()
     editor.read()
   }) catch NoTerminal(_) {
     read_without_editor(label)

@@ -8,6 +8,10 @@ const terminal_line_bytes = 4095
 
 const line_ends = ascii_set("\r\n")
 
+// A terminal that marks pastes sends these around one.
+const paste_start = "\u{1b}[200~"
+const paste_end = "\u{1b}[201~"
+
 // The keys that were read before anything asked for them. It's a port because the line editor reads
 // in a task of its own.
 shared port Early = Keys { next, put_back }
@@ -60,16 +64,11 @@ pub fn refuse_if_cut(line: [u8]) {
   }
 }
 
-// Drops and refuses the next line, if so much of it is waiting that it may have been cut. The
-// terminal has to be giving single keys, since otherwise it holds back a line that has no Enter
-// yet.
-pub fn check_next_line() {
-  var line = List<u8>()
-  while (Early.next() else waiting_key()) is some(key) {
-    line.push(key)
-    if line_ends.has(key) { break }
-  }
-
+// Drops and refuses the next line, if so much of it is waiting that it may have been cut. Any other
+// line is left to be read. The terminal has to be giving single keys, since otherwise it holds back
+// a line that has no Enter yet.
+pub fn drop_next_line_if_cut() {
+  line = take_waiting_keys(key => line_ends.has(key))
   refuse_if_cut(line[..line.find_in(line_ends) else line.size])
   Early.put_back(line)
 }
@@ -77,12 +76,22 @@ pub fn check_next_line() {
 // Keeps the lines that are waiting from a pager, which would take them as its keys. The start of an
 // unfinished line isn't kept, since the pager may take the rest.
 pub fn set_lines_aside() {
-  var keys = List<u8>()
-  while (Early.next() else waiting_key()) is some(key) { keys.push(key) }
+  keys = take_waiting_keys(_ => false)
   last_end = keys.find_last_where(key => line_ends.has(key)) else return
 
   // Without a paste's marks, the editor takes one line at a time, and so each is checked.
-  Early.put_back(keys[..last_end + 1].replace("\u{1b}[200~", "").replace("\u{1b}[201~", ""))
+  Early.put_back(keys[..last_end + 1].replace(paste_start, "").replace(paste_end, ""))
+}
+
+// Takes keys until none is waiting, or it has taken one that `is_last` accepts.
+fn take_waiting_keys(is_last: fn(u8) -> Bool) -> List<u8> {
+  var keys = List<u8>()
+  while (Early.next() else waiting_key()) is some(key) {
+    keys.push(key)
+    if is_last(key) { break }
+  }
+
+  keys
 }
 
 // With a time limit in place of the race, a busy machine could run out of time before it looked.

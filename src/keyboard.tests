@@ -7,7 +7,12 @@ test "a waiting line is left as it is, unless it's long enough to have been cut"
   rest = each("", "\r", "\nnext")
   typed = "x".repeat(size) + rest
   with Stdin = FakeStdin.new(typed) {
-    if size >= 4095 { expect check_next_line() fails Refusal { .. } } else { check_next_line() }
+    if size >= 4095 {
+      expect drop_next_line_if_cut() fails Refusal { .. }
+    } else {
+      drop_next_line_if_cut()
+    }
+
     left = with Stdin = Keyboard {} { io.read_stdin() }
     expect left == (if size >= 4095 { rest.trim_start() } else { typed[..] }).bytes
   }
