@@ -1,4 +1,15 @@
-// How the shell reads from its user and prints to them.
+// How the shell reads from its user and prints to them. `current_mode` chooses a mode once, and
+// what differs between the modes is all here:
+//
+//   mode     commands                        questions    menu   after output  long report
+//   script   lines, with no prompt           not asked    none                 pager
+//   editor   line editor                     line editor  shown                pager
+//   dumb     plain lines                     plain lines  none                 printed
+//   relayed  plain lines, below the prompt   line editor  shown  a pause       printed
+//
+// There are two limits on that. Only a terminal as the output has a pager. And wherever the line
+// editor turns out not to run, as when it has no terminal to draw on, plain lines are read instead
+// and there's no menu.
 import io
 import screen_io { Interrupted, ScreenIo }
 import sockets
@@ -19,31 +30,49 @@ const command_label = "backoff> "
 // How much a pipe holds, and so how far a program such as `tee` can be behind.
 const pipe_bytes = 65_536
 
-// If the input isn't a terminal it's a script, which is never prompted.
+// How long such a program is given to wake up, and then to print each byte, even over a slow link.
+const relay_wake_time = 50ms
+const relay_time_per_byte = 10us
+
+type Mode = script | editor | dumb | relayed
+
+fn current_mode() -> Mode {
+  if not Terminal.is_terminal(:input) { return :script }
+  if is_output_relayed() { return :relayed }
+  if Env.get("TERM") == "dumb" { :dumb } else { :editor }
+}
+
+// Whether the output may reach the terminal that has the prompt by way of another program, as in
+// `| tee log`. There's no way to learn when that program has printed it.
+fn is_output_relayed() -> Bool {
+  if not Terminal.is_terminal(:error) or Terminal.is_terminal(:output) { return false }
+
+  output = io.stat("/dev/stdout") catch _ { none }  // If it's unknown, it could be a pipe.
+  output?.kind is not some(:file | :char_device)
+}
+
 pub type Dialog {
-  pub readonly is_interactive: Bool,
+  mode: Mode,
   pub readonly lines_read: Int = 0,
   editor: prompt.Input,
   script: io.Reader,
 }
 
 pub fn Dialog.new() -> Dialog {
-  Dialog {
-    is_interactive: Terminal.is_terminal(:input),
-    editor: prompt.Input.new(command_label, []),
-    script: io.stdin(),
-  }
+  Dialog { mode: current_mode(), editor: prompt.Input.new(command_label, []), script: io.stdin() }
 }
+
+pub fn Dialog.is_interactive(self) -> Bool { @mode is not :script }
 
 // Returns none at the end of the input. Text that was pasted may have several lines.
 pub fn Dialog.read_command(edit self) -> Text? {
-  line = if not @is_interactive {
-    @read_from_script()
-  } else if is_output_relayed() {
+  line = match @mode {
+    :script => @read_from_script()
+    :editor => read_with_editor(edit @editor, command_label)
+    :dumb => read_without_editor(command_label)
+
     // Lines that came late would be garbled by the editor, or pushed aside by an unfinished prompt.
-    read_without_editor("{command_label}\n")
-  } else {
-    read_with_editor(edit @editor, command_label)
+    :relayed => read_without_editor("{command_label}\n")
   }
 
   match line {
@@ -63,7 +92,7 @@ pub fn ask(question: Str, default: Str) -> Text {
 
 // Returns the choices that the user leaves marked in a menu, or none if a menu can't be shown.
 pub fn Dialog.choose(self, question: Str, choices: [Text], marked: Set<Text>) -> List<Text>? {
-  if not @is_interactive { return none }
+  if not @is_interactive() { return none }
 
   var menu = prompt.Menu.new(question, choices)
   for at, choice in choices {
@@ -120,33 +149,25 @@ fn decode(line: [u8]) -> prompt.LineResult {
   :text(line.utf8() else refuse("the line isn't UTF-8"))
 }
 
-// Whether the output may reach the terminal that has the prompt by way of another program, as in
-// `| tee log`. There's no way to learn when that program has printed it.
-fn is_output_relayed() -> Bool {
-  if not Terminal.is_terminal(:input) or not Terminal.is_terminal(:error) { return false }
-  if Terminal.is_terminal(:output) { return false }
-
-  output = io.stat("/dev/stdout") catch _ { none }  // If it's unknown, it could be a pipe.
-  output?.kind is not some(:file | :char_device)
-}
-
-pub fn show(text: Str) {
+pub fn Dialog.show(self, text: Str) {
   io.write_stdout(text)
 
-  // This lets the text reach the screen first, even over a slow link, so the prompt is below it.
-  if is_output_relayed() { _ = tasks.sleep(50ms + 10us * min(text.size, pipe_bytes)) }
+  // This lets the text reach the screen first, so that the prompt is below it.
+  if @mode is :relayed {
+    _ = tasks.sleep(relay_wake_time + relay_time_per_byte * min(text.size, pipe_bytes))
+  }
 }
 
 // Uses the pager if the output is a terminal and the text wouldn't fit on it.
-pub fn show_paged(text: Str) {
-  :ok(columns, rows) = Terminal.size(:output) else return show(text)
-  if not Terminal.is_terminal(:output) or fits(text, columns, rows) { return show(text) }
+pub fn Dialog.show_paged(self, text: Str) {
+  :ok(columns, rows) = Terminal.size(:output) else return @show(text)
+  if not Terminal.is_terminal(:output) or fits(text, columns, rows) { return @show(text) }
 
-  // A dumb terminal gets no pager, and a Ctrl-D that's waiting there mustn't be used up.
-  if Terminal.is_terminal(:input) and Env.get("TERM") != "dumb" { keyboard.set_lines_aside() }
+  // On a dumb terminal `any_pager` only prints, and a Ctrl-D that's waiting mustn't be used up.
+  if @mode is :editor { keyboard.set_lines_aside() }
   user.any_pager(add => add(text)) catch e {
     if e.cause is :stopped { return }  // The user left it by Ctrl-C.
-    show(text)
+    @show(text)
     complain("the report was printed, since {e}")
   }
 }

@@ -15,14 +15,14 @@ Options is cli.Cli
 fn main() -> u8 {
   _ = cli.read<Options>("backoff") catch e { return cli.report(e) }
   var session = Session(), user = Dialog()
-  if user.is_interactive {
+  if user.is_interactive() {
     io.print_error("Restart backoff simulator. Begin with `policy NAME`, or type `help`.")
   }
 
   loop {
     next = shell.step(edit session, edit user) catch e {
       match e {
-        Refusal(refusal) if user.is_interactive => dialog.complain(refusal.message)
+        Refusal(refusal) if user.is_interactive() => dialog.complain(refusal.message)
         Canceled(_) => dialog.complain("canceled")
 
         // A script stops here, since its later results would be for the wrong policy or crashes.

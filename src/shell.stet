@@ -83,11 +83,11 @@ fn run_command(edit session: Session, user: Dialog, typed: Typed) -> Next {
 
   match command {
     :policy => define_policy(edit session, user, arguments)
-    :policies => dialog.show(policy_table(session))
+    :policies => user.show(policy_table(session))
     :pick => pick(edit session, user, arguments)
-    :replay => dialog.show_paged(session.replay(typed.replay_request()))
-    :seed => set_seed(edit session, arguments)
-    :help => dialog.show(help)
+    :replay => user.show_paged(session.replay(typed.replay_request()))
+    :seed => set_seed(edit session, user, arguments)
+    :help => user.show(help)
     :quit => return :stop
   }
 
@@ -101,14 +101,14 @@ fn define_policy(edit session: Session, user: Dialog, arguments: [Text]) {
   }
 
   current = session.policies.get(name) else policy_text.defaults
-  policy = if arguments.size == 1 and user.is_interactive {
+  policy = if arguments.size == 1 and user.is_interactive() {
     ask_for_settings(current)
   } else {
     policy_text.with_settings(current, arguments[1..])
   }
 
   session.define(name, policy)
-  dialog.show("{name}: {policy_text.describe(policy)}\n")
+  user.show("{name}: {policy_text.describe(policy)}\n")
 }
 
 // Asks each question again until its answer is valid.
@@ -151,15 +151,15 @@ fn pick(edit session: Session, user: Dialog, names: [Text]) {
     session.pick(names)
   }
 
-  dialog.show("comparing {session.compared().map(named => named.name).join(", ")}\n")
+  user.show("comparing {session.compared().map(named => named.name).join(", ")}\n")
 }
 
-fn set_seed(edit session: Session, arguments: [Text]) {
+fn set_seed(edit session: Session, user: Dialog, arguments: [Text]) {
   match arguments {
     [] => {}
     [number] => session.seed = values.read_whole("seed", number, Int.min_value())
     else => refuse("seed takes one number")
   }
 
-  dialog.show("seed {session.seed}\n")
+  user.show("seed {session.seed}\n")
 }
