@@ -1,18 +1,24 @@
 # backoff
 
-A shell that shows what a restart policy would do to a service's crash history: each restart's delay
-and time, when the service was declared crash-looping, and how long it was down.
+Before you change how a supervisor restarts a flaky service, `backoff` shows you what the new policy would
+do to the service's crash history. You define one or more policies in its shell, and replay a list of
+crash times or a generated pattern. It prints each restart's delay and time, when the service was declared
+crash-looping, and how long it was down.
 
-## Running it
+## A first replay
 
-Build it with `stet build`, and start `tmp/main`. Then type:
+Build the program with `stet build`. This command then compares two policies on five crashes:
 
+    tmp/main <<'END'
     policy eager base=200ms jitter=0.2 burst=3
     policy patient base=5s burst=3
     replay 0s 1s 3s 7s 20m
+    END
 
-The replay prints:
+It prints each policy's settings, a summary, and a timeline for each policy:
 
+    eager: base=200ms multiplier=2 cap=1m jitter=0.2 burst=3 window=5m
+    patient: base=5s multiplier=2 cap=1m jitter=0 burst=3 window=5m
     5 crashes, seed 1
 
     policy   restarts  skipped  downtime  crash-looping
@@ -33,11 +39,31 @@ The replay prints:
     2  0:00:07.000  1      10s    10s  0:00:17.000          2
     3  0:20:00.000  0       5s     5s  0:20:05.000          1
 
+The eager policy has less downtime, but its fourth restart in five minutes is over its burst limit of 3.
+
 `n` is the number of consecutive failures before the crash, which goes back to 0 once the service has
 stayed up for a whole window. `backoff` is the delay before jitter. A crash is *skipped* if the
 service was already down. `CRASH-LOOPING` marks each restart that takes the count in the window over
-the burst limit, and `still looping` one that finds it over already. A report that doesn't fit on the
+the burst limit, and `still looping` one that finds it over already.
+
+To type the same commands at a prompt, start `tmp/main` by itself. A report that doesn't fit on the
 terminal opens in your pager.
+
+## What you can rely on
+
+These four promises are proved, for every policy, seed and history:
+1. A delay before jitter is exactly base × multiplier ^ n, rounded down to a millisecond, or the cap if
+   that's less. Computing it never overflows.
+2. Jitter keeps a delay within its fraction, and never below zero.
+3. The service is first declared crash-looping at exactly the restart that takes the count in its trailing
+   window over the burst limit, and never if there's none.
+4. The same seed and inputs always give the same timeline. A report depends only on the picked policies,
+   the list or pattern with its settings, and the seed.
+
+The proofs are about the timeline that's computed. Reading what you type, printing the report and using
+the terminal are for the most part only tested. [The full lists](#whats-proved-and-whats-tested) are below.
+
+## Commands
 
 | Command | What it does |
 |-|-|
@@ -55,7 +81,8 @@ terminal opens in your pager.
 | `replay 0s 10m startup=0`, `replay steady startup=0` | Counts the time that the service takes to start up |
 | `replay` | Replays the last crashes, outages and settings again |
 | `seed`, `seed 42` | Shows or sets the seed, which starts at 1 |
-| `help`, `quit` | |
+| `help` | Explains the commands |
+| `quit` | Leaves the shell |
 
 Any `SETTING=VALUE` can be left out, and the values shown are the defaults, except that nothing is
 joined without `join`. A time is written as `250ms`, `1.5s` or `1h30m`, and a plain number is
@@ -64,43 +91,6 @@ milliseconds. Ctrl-C while a replay is being computed ends the shell, and the po
 Spaces or commas part a list's entries. But in a list, settings included, a comma with a digit directly
 on each side is refused, unless it directly follows a whole timestamp, zone and all. So write `1500` for
 `1,500`, and `0, 1000, 5000` or `0s,1s,5s` for `0,1000,5000`.
-
-Commands can be piped in too, and then the first mistake ends the run with exit code 1:
-
-    printf 'policy web jitter=0.1\nreplay random count=50\n' | tmp/main
-
-Piped times have to be on the `replay` line. If a file has a column of them, put it there like this,
-which takes out each line's comment before it joins the lines:
-
-    { echo 'policy web'; printf 'replay '; tr '\r' '\n' < crashes.txt | cut -d '#' -f 1 | tr '\n' ' '; } | tmp/main
-
-## Pasting
-
-You can paste several commands at the prompt, or a column of times after `replay`, however long. But a
-paste that comes before the prompt, or that the terminal doesn't mark, is taken line by line, like typing.
-
-Unless the line editor is reading, a terminal keeps only the first 4,095 bytes of a line. So a line of
-4,095 bytes or more is refused, since it may have been cut:
-- if that much of it came before the prompt, as during a replay. Paste it again at the prompt.
-- if there's no line editor, as with `TERM=dumb` or while the output goes to a pipe. Pipe the command in.
-
-Don't erase from the end of such a line before the shell has it, since that hides the cut.
-
-If a report opens in the pager, the lines that you entered before then are kept for the shell. A line
-that has no Enter yet is lost, and what you type from then on goes to the pager.
-
-## Piping the output
-
-If you start the shell on a terminal with its output going to a pipe, as in `tmp/main | tee log`, commands
-are read with no line editor, which would garble the report. That has these costs:
-- There are no arrow keys or history, a paste is taken line by line, and a long line is refused as above.
-- The prompt has a line of its own. It comes a moment after the report, or among its lines if the program
-  that prints them is slow.
-- Ctrl-C at the prompt reaches `tee` too, and the shell ends when it next prints. Discard a line with
-  Ctrl-U, or use `tee -i`.
-
-A policy's questions and the menu work as usual, so open them once the last report is on the screen. With
-the output going to a file, as in `tmp/main > log`, the line editor stays.
 
 ## Outages
 
@@ -140,7 +130,8 @@ The replay prints:
   summary has the worst one.
 - If a policy would make over 1,000,000 failed starts, the replay is refused, and that policy is named.
 
-A list takes two settings for outages. Each may stand anywhere in it, once, and patterns take neither.
+A list takes two settings for outages. Each may stand anywhere in it, once, and patterns take neither. A
+bare `replay` repeats them, and a new list starts from the defaults.
 - `life=TIME` is how long a start lasts in an outage: 1s by default, and at least 1ms.
 - `join=TIME` replaces each run of listed crashes, each at most TIME after the one before, by an outage
   from its first to its last. A run that's all at one instant stays as it is. The report's first line
@@ -177,16 +168,60 @@ Without `startup`, those downtimes would be 300ms and 15s.
 - The supervisor knows nothing of it. A crash during a start-up causes a restart like any other, and each
   timeline's table, and the summary's restarts, skipped and crash-looping, are as they'd be without it.
 
-## What's proved
+## Piping commands in
 
-For every policy, seed, start-up time and history of crashes and outages, in the timeline that's computed:
-- A delay before jitter is exactly base × multiplier ^ n, rounded down to a millisecond, or the cap if
-  that's less. It never shrinks as n grows.
-- Jitter keeps a delay within its fraction, and never below zero.
+When commands are piped in, the first mistake ends the run with exit code 1. A script can be as short as
+this:
+
+    printf 'policy web jitter=0.1\nreplay random count=50\n' | tmp/main
+
+Piped times have to be on the `replay` line. If a file has a column of them, put it there like this,
+which takes out each line's comment before it joins the lines:
+
+    { echo 'policy web'; printf 'replay '; tr '\r' '\n' < crashes.txt | cut -d '#' -f 1 | tr '\n' ' '; } | tmp/main
+
+## Limits at a terminal
+
+### Pasting
+
+You can paste several commands at the prompt, or a column of times after `replay`, however long. But a
+paste that comes before the prompt, or that the terminal doesn't mark, is taken line by line, like typing.
+
+Unless the line editor is reading, a terminal keeps only the first 4,095 bytes of a line. So a line of
+4,095 bytes or more is refused, since it may have been cut, in these two cases:
+- That much of it came before the prompt, as during a replay. Paste it again at the prompt.
+- There's no line editor, as with `TERM=dumb` or while the output goes to a pipe. Pipe the command in.
+
+Don't erase from the end of such a line before the shell has it, since that hides the cut.
+
+If a report opens in the pager, the lines that you entered before then are kept for the shell. A line
+that has no Enter yet is lost, and what you type from then on goes to the pager.
+
+### Piping the output
+
+If you start the shell on a terminal with its output going to a pipe, as in `tmp/main | tee log`, commands
+are read with no line editor, which would garble the report. That has these costs:
+- There are no arrow keys or history, a paste is taken line by line, and a long line is refused as above.
+- The prompt has a line of its own. It comes a moment after the report, or among its lines if the program
+  that prints them is slow.
+- Ctrl-C at the prompt reaches `tee` too, and the shell ends when it next prints. Discard a line with
+  Ctrl-U, or use `tee -i`.
+
+A policy's questions and the menu work as usual, so open them once the last report is on the screen. With
+the output going to a file, as in `tmp/main > log`, the line editor stays.
+
+## What's proved and what's tested
+
+`stet prove` checks the proofs, and `stet test --scripts` runs the tests. The scripts that use a
+real terminal need Linux and Python 3.11.
+
+### What's proved besides the four promises
+
+These hold in the timeline that's computed, for every policy, seed, start-up time and history of crashes
+and outages:
+- A delay before jitter never shrinks as n grows.
 - A restart is marked exactly when the count in its trailing window is over the burst limit. The mark is
   `CRASH-LOOPING` if this restart took the count over, and otherwise `still looping`.
-- The service is first declared crash-looping at the first restart that's over the limit, and never if
-  there's none.
 - Each listed crash that wasn't joined, and each outage's start, is counted once. It causes one restart,
   or is skipped because the service was waiting for one.
 - The failed starts are exactly the restarts in an outage. Each crashes `life` later, unless a listed
@@ -206,7 +241,7 @@ For every policy, seed, start-up time and history of crashes and outages, in the
   with outages goes through whenever it's within that limit is only tested.
 - Computing a timeline always ends, and never overflows. It could still run out of memory or stack.
 
-For the crashes that go in, once your line has been split into words and each has been read:
+These hold for the crashes that go in, once your line has been split into words and each has been read:
 - Every crash in an accepted list is either kept or joined. If none is joined, as with no `join`, they're
   sorted with none lost, repeated or moved.
 - Merging outages adds no moment and loses none, and leaves no two that overlap or touch.
@@ -215,43 +250,51 @@ For the crashes that go in, once your line has been split into words and each ha
 - A pattern has `count` crashes from time zero, and each gap is one that its shape allows. It's never
   refused if it would fit in 1000 years with every gap at its longest.
 
-For the report:
+These hold for the report:
 - Each policy in a report gets the tables of its own outages and timeline, whichever others are there.
 - Each restart gets one row, with its crash time, n, backoff, delay, restart time and count under the
   right headings. So does each outage, with its ends, failed starts, back at and lag.
-- A report depends only on the picked policies, the list or pattern, and the seed. The compiler also
-  checks that it reads no clock, outside randomness or other input.
+- Making a report reads no clock, outside randomness or other input, which the compiler checks.
 
-For the session:
+These hold for the session:
 - Defining a policy changes no other, and picks it if it's new. Picking takes exactly the names given,
   and is refused only if there are none or one is unknown. Exactly the picked policies are compared,
   once each.
 - A command that's refused or canceled leaves the policies, the picks, the seed and the last crashes as
   they were. That the shell then goes on is only tested.
 
-## What's checked at run time
+### What's checked at run time
 
 The proofs cover calls that return. Outside the computing of a timeline, an overflow or a value out of
 its range would stop the program, and the tests try the largest values.
 
-## What's only tested
+### What's only tested
 
-- Reading what you type: splitting a line into words, reading each value, the prompts and the menu.
-- That a good command is carried out, and a good list is accepted.
-- That a comma inside a number, an outage that could be misread and a line that may have been cut are
-  refused, and that the command above for piping in a file replays all of its times.
-- That the report is made from the policies that you picked, and the crashes, outages and settings that
-  you typed, including `startup`.
-- That `startup` moves no listed or generated crash.
-- That the seed reaches the jitter and the random gaps, that each uses its whole range, and that one
-  doesn't echo the other.
-- That the crashes which a policy met in outages, replayed as a plain list with the same seed, give it
-  the same restarts, delays and marks. That's promised only for times that a list can hold.
-- Printing the report: its first line, the summary, the row numbers, the remarks such as CRASH-LOOPING,
-  writing each value as text and laying out the rows. Generated reports are read back and compared with
-  their timelines, and the first example above is compared in full.
-- That the report is readable on the screen through `tee`.
-- When the pager opens, that it's given the whole report, and what happens when it fails or you leave it.
+- Splitting a line into words, reading each value, the prompts and the menu are only tested.
+- Tests show that a good command is carried out, and a good list is accepted.
+- They show that a comma inside a number, an outage that could be misread and a line that may have been
+  cut are refused, and that the command above for piping in a file replays all of its times.
+- They show that the report is made from the policies that you picked, and the crashes, outages and
+  settings that you typed, including `startup`, and that `startup` moves no listed or generated crash.
+- They show that the seed reaches the jitter and the random gaps, that each uses its whole range, and that
+  one doesn't echo the other.
+- They show that the crashes which a policy met in outages, replayed as a plain list with the same seed,
+  give it the same restarts, delays and marks. That's promised only for times that a list can hold.
+- Printing the report is only tested: its first line, the summary, the row numbers, the remarks such as
+  CRASH-LOOPING, writing each value as text and laying out the rows. Generated reports are read back and
+  compared with their timelines, and the first example above is compared in full.
+- Tests show that the report is readable on the screen through `tee`.
+- They show when the pager opens, that it's given the whole report, and what happens when it fails or you
+  leave it.
 
-`stet prove` checks the proofs, and `stet test --scripts` runs the tests. The scripts that use a
-real terminal need Linux and Python 3.11.
+## Finding your way in the code
+
+A command passes through these modules in `src/`:
+1. `dialog` and `keyboard` read a line, `words` splits it, and `shell` runs the command on the `session`.
+2. For a replay, `source` reads a `crash_list` or a `pattern`, and either gives a `history`.
+3. `simulation` makes a `timeline` for each policy, and has the main claims. It gets the restarts from
+   `schedule`, the marks from `crash_loop`, and the rest from `startup` and `recovery`.
+4. `report` lays the timelines out, and `dialog` prints or pages them.
+
+A module's tests are beside it. The tests in `src/end_to_end/` run the whole program on a simulated
+machine, with a file for each subject, and the scripts in `test/` run the built program.
